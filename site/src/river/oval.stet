@@ -1,0 +1,40 @@
+// The shape of a rock, a pier or a swirl.
+import ./point { Point }
+import ./sloped { Sloped }
+
+// `axis` has a length of 1. `along` is the radius in that direction, and `across` is the other.
+pub data Oval { center: Point, along: F64, across: F64, axis: Point = Point { x: 1.0 } }
+
+// Where a point would be if the oval were squeezed into a circle of radius 1 about the origin.
+fn Oval.squeezed(self, point: Point) -> Point {
+  offset = point - @center
+  Point(@axis.dot(offset) / @along, @axis.cross(offset) / @across)
+}
+
+// This is 0 at the center, 1 on the edge, and 4 on the edge of an oval of twice the size.
+pub fn Oval.spread(self, point: Point) -> Sloped {
+  inner = @squeezed(point)
+  slope = @axis * (2.0 * inner.x / @along) + @axis.turned() * (2.0 * inner.y / @across)
+  Sloped { value: inner.dot(inner), dx: slope.x, dy: slope.y }
+}
+
+pub fn Oval.contains(self, point: Point) -> Bool {
+  inner = @squeezed(point)
+  inner.dot(inner) <= 1.0
+}
+
+// Whether any part of the straight line between two points is in the oval.
+pub fn Oval.blocks(self, from: Point, to: Point) -> Bool {
+  if @contains(from) or @contains(to) { return true }
+  start = @squeezed(from)
+  line = @squeezed(to) - start
+  passes_center = 0.0 < -start.dot(line) < line.dot(line)
+  passes_center and start.cross(line).powi(2) <= line.dot(line)
+}
+
+pub fn Oval.longest_radius(self) -> F64 { max(@along, @across) }
+
+// A point on the edge, or on the edge of an oval `scale` times the size.
+pub fn Oval.edge(self, angle: F64, scale: F64 = 1.0) -> Point {
+  @center + (@axis * (@along * angle.cos()) + @axis.turned() * (@across * angle.sin())) * scale
+}
