@@ -89,7 +89,7 @@ fn home_in(current: Current, guess: Point) -> Point? {
   none
 }
 
-fn shore_at(current: Current, at: Point) -> Shore? {
+pub fn shore_at(current: Current, at: Point) -> Shore? {
   if at.y.is_near(current.north.y(at.x), shore_tolerance) { return :north_bank }
   if at.y.is_near(current.south.y(at.x), shore_tolerance) { return :south_bank }
   :rock(try current.rocks.find_where(rock => {

@@ -1,0 +1,71 @@
+// The borders that run from a dividing point. No water ever crosses one.
+import math { tau }
+import ./current { Current }
+import ./drifter
+import ./line { Line }
+import ./point { Point }
+import ./still { StillPoint }
+
+// A border is picked up this far from its dividing point, since nothing moves at the point itself.
+const start_radius = 3.0
+const arrival_radius = 1.5
+const most_steps = 20_000
+
+// The line begins at the dividing point. If it's outgoing, the water runs that way too.
+pub data Border { line: Line, is_outgoing: Bool }
+
+// Traces each border until it leaves the map, or reaches one of `points`.
+pub fn trace_all(current: Current, source: Point, points: [StillPoint]) -> List<Border> {
+  branch_angles(current, source).filter_map(angle => {
+    start = source + Point.toward(angle) * start_radius
+
+    // Two of a shore point's branches are just the shore.
+    if still.shore_at(current, start) is not none { return none }
+    trace(current, source, start, points)
+  })
+}
+
+// The directions in which the water has the same level as at `source`, in clockwise order.
+pub fn branch_angles(current: Current, source: Point) -> List<F64> {
+  stops = 48
+  var angles = List<F64>()
+  for stop in 0..stops {
+    // The walk doesn't begin due downstream, where a branch is likely to lie.
+    var low = 0.5 + tau * F64(stop) / F64(stops)
+    var high = 0.5 + tau * F64(stop + 1) / F64(stops)
+    side = is_uphill(current, source, low)
+    if is_uphill(current, source, high) == side { continue }
+    for _ in 0..40 {
+      middle = (low + high) / 2.0
+      if is_uphill(current, source, middle) == side { low = middle } else { high = middle }
+    }
+
+    angles.push(low)
+  }
+
+  angles
+}
+
+fn is_uphill(current: Current, source: Point, angle: F64) -> Bool {
+  current.level(source + Point.toward(angle) * start_radius).value > current.level(source).value
+}
+
+fn trace(current: Current, source: Point, start: Point, points: [StillPoint]) -> Border? {
+  var pen = try drifter.drop(current, start)
+  level = current.level(source).value
+  ends = points.filter(point => current.level(point.at).value.is_near(level, 1e-3))
+  is_outgoing = current.velocity(start).dot(start - source) > 0.0
+  seconds = if is_outgoing { drifter.longest_step } else { -drifter.longest_step }
+  var line = Line { points: [source, start] }
+  for _ in 0..most_steps {
+    pen.step(current, seconds: seconds)
+    line.extend_to(pen.at)
+    if pen.at.x < 0.0 or pen.at.x > current.length { break }
+    if ends.first_where(end => end.at.distance_to(pen.at) < arrival_radius) is some(end) {
+      line.points.push(end.at)
+      break
+    }
+  }
+
+  Border { line, is_outgoing }
+}
