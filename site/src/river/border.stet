@@ -59,7 +59,7 @@ fn trace(current: Current, source: Point, start: Point, points: [StillPoint]) ->
   var line = Line { points: [source, start] }
   for _ in 0..most_steps {
     pen.step(current, seconds: seconds)
-    line.extend_to(pen.at)
+    line.points.push(pen.at)
     if pen.at.x < 0.0 or pen.at.x > current.length { break }
     if ends.first_where(end => end.at.distance_to(pen.at) < arrival_radius) is some(end) {
       line.points.push(end.at)

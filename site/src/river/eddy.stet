@@ -48,7 +48,7 @@ fn circuit_from(current: Current, start: Point) -> Line? {
   var has_left = false
   for _ in 0..4000 {
     pen.step(current)
-    line.extend_to(pen.at)
+    line.points.push(pen.at)
     distance = pen.at.distance_to(start)
     if distance > widest { return none }
     if has_left and distance < 1.5 { return line }

@@ -1,13 +1,8 @@
 // A path that a drifter has taken.
 import ./point { Point }
 
+// Every step is kept, since a line that skipped some could cut the corner of a rock.
 pub data Line { points: List<Point> }
-
-// Where the water is slow a drifter takes many tiny steps, which aren't worth keeping.
-pub fn Line.extend_to(edit self, point: Point) {
-  if @points.last() is some(last) and last.distance_to(point) < 1.0 { return }
-  @points.push(point)
-}
 
 // Whether the point is inside the line, once its ends are joined.
 pub fn Line.encloses(self, point: Point) -> Bool {

@@ -1,0 +1,88 @@
+import ./drifter
+import ./point { Point }
+
+test "the same choice gives the same river, and another gives another" {
+  expect generate(Choice { number: 7 }) == generate(Choice { number: 7 })
+  expect generate(Choice { number: 7 }).points != generate(Choice { number: 8 }).points
+}
+
+test "the first rivers keep the rules" {
+  set_time_limit(120s)
+  expect_rules(generate(Choice { number: each(1..=30), length: each(:short, :medium, :long) }))
+}
+
+test "any river keeps the rules" (choice: Choice) { expect_rules(generate(choice)) }
+
+test "a border that hugs a rock doesn't cut its corner" {
+  expect_true_borders(generate(Choice { number: 58, length: :long }))
+}
+
+fn expect_rules(river: River) {
+  expect_sealed_shores(river.current)
+  expect_true_kinds(river)
+  expect_true_borders(river)
+  expect_closed_eddies(river)
+}
+
+fn expect_sealed_shores(current: Current) {
+  for stop in 0..200 {
+    x = current.length * F64(stop) / 200.0
+    expect current.level(current.across(x, 0.0)).value.is_near(0.0, 1e-6)
+    expect current.level(current.across(x, 1.0)).value.is_near(current.discharge, 1e-6)
+    for rock in current.rocks {
+      expect current.level(rock.shape.edge(F64(stop))).value.is_near(rock.level, 1e-6)
+    }
+  }
+}
+
+// A textbook classes a still point by a determinant, which owes nothing to winding.stet.
+fn expect_true_kinds(river: River) {
+  for point in river.points {
+    expect river.current.velocity(point.at).length() < 1e-6
+    east = river.current.velocity(point.at + Point(0.01, 0.0))
+    south = river.current.velocity(point.at + Point(0.0, 0.01))
+    expect (point.kind == :whirl) == (east.x * south.y - east.y * south.x > 0.0)
+  }
+}
+
+fn expect_true_borders(river: River) {
+  for i, point in river.points {
+    count = if point.kind == :whirl { 0 } else if point.shore is none { 4 } else { 1 }
+    expect river.borders[i].size == count
+    for traced in river.borders[i] {
+      line = traced.line.points
+      end = line[line.size - 1]
+      expect line[0] == point.at
+      expect end.x < 1.0
+        or end.x > river.current.length - 1.0
+        or river.points.any(it => it.at == end)
+      expect_follows_current(river.current, traced)
+    }
+  }
+}
+
+fn expect_follows_current(current: Current, traced: Border) {
+  line = traced.line.points
+  for i in 1..line.size {
+    middle = (line[i - 1] + line[i]) / 2.0
+    stride = if traced.is_outgoing { line[i] - line[i - 1] } else { line[i - 1] - line[i] }
+    velocity = current.velocity(middle)
+    expect current.is_water(middle)
+    expect stride.dot(velocity) > 0.99 * stride.length() * velocity.length()
+  }
+}
+
+fn expect_closed_eddies(river: River) {
+  for found in river.eddies {
+    start = found.center + found.shortest_radius() * 0.8
+    var leaf = drifter.drop(river.current, start) else panic("an eddy is dry")
+    var swept = 0.0
+    for _ in 0..600 {
+      before = leaf.at
+      leaf.step(river.current)
+      swept += (before - found.center).cross(leaf.at - before)
+    }
+
+    expect found.rim.encloses(leaf.at) and found.is_clockwise == (swept > 0.0)
+  }
+}
