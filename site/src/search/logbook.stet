@@ -1,0 +1,75 @@
+// What the searcher has found on one river. A still point's id is its position in `river.points`.
+import json { Json }
+import ../river/eddy { Eddy }
+import ../river/point { Point }
+import ../river/river { River, mark_reach }
+
+pub type Outcome = found(id: Int) | found_before(id: Int) | running_water | dry_land
+
+pub type Logbook {
+  pub readonly entries: List<Int> = [],
+  pub readonly misses: u32 = 0,
+  pub readonly hints: u32 = 0,
+}
+  // Each point has one entry, however often it's marked.
+  // allow(slow-guard): A river has only a few dozen points.
+  claim every later in 0..@entries.size {
+    every earlier in 0..later { @entries[earlier] != @entries[later] }
+  }
+
+pub Logbook is Json
+
+pub fn Logbook.new() -> Logbook { Logbook {} }
+
+// Says what a mark at this place would find.
+pub fn Logbook.judge(self, river: River, place: Point) -> Outcome {
+  claim (result is :found(_) | :found_before(_))
+    == river.points.any(point => is_within_reach(point.at, place))
+  claim if result is :found(id) | :found_before(id) {
+    0 <= id < river.points.size
+      and is_within_reach(river.points[id].at, place)
+      and (result is :found_before(_)) == @entries.has(id)
+  }
+
+  match river.points.find_where(point => is_within_reach(point.at, place)) {
+    some(id) => if @has(id) { :found_before(id) } else { :found(id) }
+    none => if river.current.is_water(place) { :running_water } else { :dry_land }
+  }
+}
+
+fn is_within_reach(point: Point, mark: Point) -> Bool { point.distance_to(mark) <= mark_reach }
+
+pub fn Logbook.record(edit self, outcome: Outcome) {
+  // A new point is entered last, and nothing else adds an entry or loses one.
+  claim if outcome is :found(id) and not (old @entries).has(id) {
+    @entries == old @entries + [id]
+  } else {
+    @entries == old @entries
+  }
+
+  match outcome {
+    // Another tab may have entered the point since the mark was judged.
+    :found(id) => if not @has(id) { @entries.push(id) }
+    :running_water => @misses += 1
+    :found_before(_) | :dry_land => {}
+  }
+}
+
+pub fn Logbook.record_hint(edit self) { @hints += 1 }
+
+pub fn Logbook.has(self, id: Int) -> Bool { @entries.has(id) }
+
+// An eddy is charted once its whirl and every dividing point on its rim are marked.
+pub fn Logbook.has_charted(self, eddy: Eddy) -> Bool {
+  @has(eddy.whirl) and eddy.corners.all(corner => @has(corner))
+}
+
+pub fn Logbook.has_finished(self, river: River) -> Bool {
+  claim result == every id in 0..river.points.size { @entries.has(id) }
+
+  for id in 0..river.points.size {
+    if not @has(id) { return false }
+  }
+
+  true
+}
