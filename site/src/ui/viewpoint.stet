@@ -1,0 +1,44 @@
+// The camera, and where it's gliding to.
+import extra/gestures { Motion }
+import ../river/point { Point }
+import ../search/camera { Camera, closest_scale }
+import ./game
+
+pub var camera = Camera { center: Point(620.0, 0.0) }
+var goal: Camera? = none
+
+pub live can_zoom_in = @camera.scale < closest_scale
+pub live can_zoom_out = @camera.scale > @camera.farthest_scale(game.river.current.length)
+
+pub fn resize(size: Point) { @camera.size = Point(max(size.x, 100.0), max(size.y, 100.0)) }
+
+// A hand on the map stops any glide.
+pub fn drag(motion: Motion) {
+  @goal = none
+  @camera.follow(motion, game.river.current.length)
+}
+
+// Keys and buttons move the goal, so that quick presses add up.
+pub fn nudge(motion: Motion) {
+  var next = Camera { ..@goal else @camera, size: @camera.size }
+  next.follow(motion, game.river.current.length)
+
+  // A scale of 0 asks for the whole map.
+  if motion.scale == 0.0 { next.center = Point(game.river.current.length / 2.0, 0.0) }
+  @goal = next
+}
+
+pub fn zoom(scale: F64) {
+  nudge(Motion { x: @camera.size.x / 2.0, y: @camera.size.y / 2.0, scale })
+}
+
+pub fn look_at(place: Point) {
+  @goal = Camera { center: place, scale: max(@camera.scale, @camera.working_scale()) }
+
+  // This moves nothing, but keeps the goal on the map.
+  zoom(1.0)
+}
+
+pub fn advance(seconds: F64) {
+  if @goal is some(goal) and @camera.glide(goal, seconds) { @goal = none }
+}
