@@ -1,0 +1,77 @@
+// The specks that show the current. There are none but those in and around the glass.
+import ../river/current { Current }
+import ../river/drifter { Drifter, drop, longest_step }
+import ../river/point { Point }
+import ./camera { Camera }
+
+// How many specks would fill the square around the glass, if it were all water.
+const population = 1500
+const lifetime = 4.0
+const tail_size = 14
+
+// Specks are born a little outside the glass too, so that its upstream edge isn't bare.
+pub const margin = 60.0
+
+// A drifter, and where it has lately been. The oldest place is first.
+pub data Speck { body: Drifter, tail: List<Point>, age: F64, since_sample: F64 = 0.0 }
+
+// Returns none if there's no water there.
+pub fn speck_at(current: Current, place: Point, age: F64 = 0.0) -> Speck? {
+  Speck { body: try drop(current, place), tail: [place], age }
+}
+
+pub fn Speck.drift(edit self, current: Current, seconds: F64, longest_tail: Int) {
+  @age += seconds
+  var remaining = seconds
+  while remaining > 0.0 {
+    stride = min(remaining, longest_step)
+    @body.step(current, seconds: stride)
+    remaining -= stride
+    @since_sample += stride
+    if @since_sample > 0.06 {
+      @since_sample = 0.0
+      @tail.push(@body.at)
+      if @tail.size > longest_tail { _ = @tail.remove(0) }
+    }
+  }
+}
+
+// From 0 to 1. A speck fades in and out.
+pub fn Speck.brightness(self) -> F64 { min(@age * 3.0, (lifetime - @age) * 1.2).clamp(0.0, 1.0) }
+
+pub type Foam { pub readonly specks: List<Speck> = [], births: Int = 0, last_view: Camera? = none }
+
+pub fn Foam.new() -> Foam { Foam {} }
+
+pub fn Foam.advance(edit self, current: Current, camera: Camera, seconds: F64) {
+  claim every speck in @specks { camera.has_in_glass(speck.body.at, margin: margin) }
+
+  for edit speck in @specks { speck.drift(current, seconds, tail_size) }
+  if @last_view != camera { @fill_new_water(current, camera) }
+  for _ in 0..(F64(population) * seconds / lifetime).ceil().to_int_clamped(0, population) {
+    if speck_at(current, @next_place(camera)) is some(speck) { @specks.push(speck) }
+  }
+
+  @specks.retain(it => it.age < lifetime and camera.has_in_glass(it.body.at, margin: margin))
+}
+
+// Water that has just come into view gets its foam at once, as if that had been there all along.
+fn Foam.fill_new_water(edit self, current: Current, camera: Camera) {
+  for i in 0..population {
+    place = @next_place(camera)
+    if not camera.has_in_glass(place, margin: margin) { continue }
+    if @last_view is some(before) and before.has_in_glass(place, margin: margin) { continue }
+    age = lifetime * F64(i) / F64(population)
+    if speck_at(current, place, age: age) is some(speck) { @specks.push(speck) }
+  }
+
+  @last_view = camera
+}
+
+// Steps through Roberts' R2 sequence. Random places would leave gaps that look like still water.
+fn Foam.next_place(edit self, camera: Camera) -> Point {
+  @births += 1
+  steps = Point(0.7548776662466927, 0.5698402909980532) * F64(@births)
+  offset = Point(steps.x.floor_mod(1.0), steps.y.floor_mod(1.0)) * 2.0 - 1.0
+  camera.center + offset * (camera.glass_radius() + margin)
+}
