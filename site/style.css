@@ -3,12 +3,25 @@
 @palette { color: #1d6670; gray: warm }
 
 :root {
-  color-scheme: light;
   --paper: #f3ead3;
+  --page: #fbf6e7;
   --ink: #3b2e20;
+  --faded-ink: #6b5a43;
+  --red-ink: #a83820;
+  --font-sans: "Iowan Old Style", "Palatino Linotype", Palatino, Georgia, "Times New Roman", serif;
+  --font-heading: var(--font-sans);
+  --font-size: 1rem;
+  --radius: 4px;
 }
 
-main { display: grid; height: 100dvh; background: var(--paper); color: var(--ink) }
+main {
+  display: grid;
+  grid-template: minmax(0, 1fr) / minmax(0, 1fr) min(360px, 42%);
+  height: 100dvh;
+  background: var(--paper);
+  color: var(--ink);
+}
 
-.stage { position: relative; overflow: hidden }
-.stage canvas { position: absolute; inset: 0; width: 100%; height: 100%; touch-action: none }
+@media (max-width: 820px) and (orientation: portrait) {
+  main { grid-template: 68% minmax(0, 1fr) / minmax(0, 1fr) }
+}

@@ -1,17 +1,37 @@
-import test_tabs { TestColor, css, open_tab, wait }
+import test_tabs { css, wait }
+import ./river/point { Point }
+import ./searcher { arrive, first_divide, first_whirl, middle, pier_nose, running_water }
 
-test "the map can be dragged, and shown whole" with test_tabs {
-  open_water = TestColor { r: 228, g: 233, b: 217, a: 255 }
-  tab = open_tab("/")
-  wait(100ms)
-  expect tab.color_at(css("#land"), 100.0, 400.0) == open_water
-  tab.point_at("The river", 100.0, 400.0)
-  tab.pointer_down()
-  tab.point_at("The river", 500.0, 400.0)
-  tab.pointer_up()
-  wait(100ms)
-  expect tab.color_at(css("#land"), 100.0, 400.0).a == 0
-  tab.press_in("The river", "0")
+with test_tabs
+
+test "each mark is classed, and has one entry however often it's made" {
+  var her = arrive()
+  for offset in [0.0, 12.0, -12.0] {
+    for place in [first_divide, first_whirl, pier_nose] { her.mark(place + offset) }
+  }
+
+  expect her.message() == "That one is already in your notebook."
+  expect her.tallies() == ["1 of 4", "2 of 11"]
+  expect her.tab.count(css(".chapter-whirl li")) == 1
+  expect her.tab.texts(css(".chapter-divide li"))
+    == ["1 in open water", "2 where the stream strikes a pier"]
+}
+
+test "running water and dry land get no entry" {
+  her = arrive()
+  her.click(running_water)
+  expect her.message().starts_with("The water runs on there.")
+  her.click(Point(520.0, -400.0))
+  expect her.message().starts_with("That’s dry land.")
+  expect her.tallies() == ["0 of 4", "0 of 11"]
+}
+
+test "an entry takes the glass back to its point" {
+  var her = arrive()
+  her.mark(first_divide)
+  her.drag_to(Point(900.0, 0.0))
+  her.tab.click(css(".entry"))
   wait(2s)
-  expect tab.is_disabled("Zoom out")
+  her.click_pixel(middle)
+  expect her.message() == "That one is already in your notebook."
 }

@@ -4,17 +4,20 @@ import math { tau }
 import ../river/current { Current, Rock }
 import ../river/point { Point }
 import ../search/camera { Camera, map_half_height }
-import ./pen {
-  Pen, cast_shadow, circle, ellipse, fill, ink, letter, paper, polygon, rectangle, stroke,
+import ./drawing {
+  Pen, add_line, cast_shadow, circle, ellipse, fill, ink, letter, paper, polygon, rectangle, stroke,
 }
-import ./scenery { Scenery, facets }
+import ./scenery { Scenery, Stone }
 
 pub fn paint(pen: Pen, current: Current, scenery: Scenery, camera: Camera) {
   pen.save()
   pen.clip(sheet(current), :nonzero)
   fill(pen, sheet(current), "#e9dfbd")
   paint_water(pen, scenery)
+  stroke(pen, graticule(current), "rgb(74 59 42 / 0.1)", 1.0)
   stroke(pen, scenery.tufts, "#9a9868", 1.1)
+  for rock in current.rocks { paint_rock(pen, rock) }
+  for stone in scenery.stones { paint_stone(pen, stone) }
   for tree in scenery.trees {
     if not camera.has_on_screen(tree.at, 2.0 * tree.radius) { continue }
     cast_shadow(pen, tree.crown, 4.0, color: "rgb(74 59 42 / 0.16)")
@@ -23,7 +26,6 @@ pub fn paint(pen: Pen, current: Current, scenery: Scenery, camera: Camera) {
     stroke(pen, tree.crown, "#7b7350", 1.1)
   }
 
-  for rock in current.rocks { paint_rock(pen, rock) }
   pen.restore()
   stroke(pen, sheet(current), ink, 1.5)
   stroke(pen, sheet(current, margin: 10.0), ink, 4.0)
@@ -32,6 +34,19 @@ pub fn paint(pen: Pen, current: Current, scenery: Scenery, camera: Camera) {
 
 pub fn sheet(current: Current, margin: F64 = 0.0) -> Path2D {
   rectangle(-margin, -map_half_height - margin, current.length + margin, map_half_height + margin)
+}
+
+fn graticule(current: Current) -> Path2D {
+  path = Path2D()
+  for x in 0..current.length.to_int_clamped() by 130 {
+    add_line(path, [Point(F64(x), -map_half_height), Point(F64(x), map_half_height)])
+  }
+
+  for y in -650..=650 by 130 {
+    add_line(path, [Point(0.0, F64(y)), Point(current.length, F64(y))])
+  }
+
+  path
 }
 
 // Engravers showed water by lines that echo the shore, and fade as they leave it.
@@ -49,17 +64,16 @@ fn paint_water(pen: Pen, scenery: Scenery) {
 fn paint_rock(pen: Pen, rock: Rock) {
   stroke(pen, ellipse(rock.shape, margin: 6.0), "rgb(62 104 110 / 0.4)", 0.9)
   stroke(pen, ellipse(rock.shape, margin: 14.0), "rgb(62 104 110 / 0.2)", 0.9)
-  fill(pen, ellipse(rock.shape), "#e6dabc")
-  if rock.is_pier {
-    stroke(pen, ellipse(rock.shape, margin: -8.0), ink, 0.8)
-  } else {
-    for (facet, light) in facets(rock.shape) {
-      fill(pen, facet, "hsl(40 28% {73.0 + 10.0 * light}%)")
-      stroke(pen, facet, "#7d6c52", 0.8)
-    }
-  }
+  fill(pen, ellipse(rock.shape), if rock.is_pier { "#e6dabc" } else { "#a39370" })
+  stroke(pen, ellipse(rock.shape), ink, 1.6)
+  if rock.is_pier { stroke(pen, ellipse(rock.shape, margin: -11.0), ink, 0.8) }
+}
 
-  stroke(pen, ellipse(rock.shape), ink, 1.8)
+fn paint_stone(pen: Pen, stone: Stone) {
+  for height, ledge in stone.ledges {
+    fill(pen, ledge, "hsl(42 30% {72 + height * 5}%)")
+    stroke(pen, ledge, "#7d6c52", 0.8)
+  }
 }
 
 fn paint_compass(pen: Pen, center: Point) {

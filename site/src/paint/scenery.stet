@@ -8,15 +8,23 @@ import ../river/layout { between, bridge_x }
 import ../river/oval { Oval }
 import ../river/point { Point }
 import ../river/river { River }
-import ./pen { add_line, add_oval, polygon }
+import ./drawing { add_line, add_oval, polygon }
 
 // The glass can see this far past the ends of the map.
 pub const overhang = 320.0
 
 pub data Tree { at: Point, radius: F64, crown: Path2D, sunlit: Path2D, hue: F64 }
+pub data Stone { at: Point, ledges: List<Path2D> }
 
 // `depths` are outlines of the water. The first is the shore, and each lies inside the one before.
-pub data Scenery { depths: List<Path2D>, trees: List<Tree>, tufts: Path2D, pebbles: Path2D }
+pub data Scenery {
+  depths: List<Path2D>,
+  trees: List<Tree>,
+  stones: List<Stone>,
+  tufts: Path2D,
+  pebbles: Path2D,
+  riverbed: Path2D,
+}
 
 pub fn Scenery.new(river: River) -> Scenery {
   var rng = random.new(river.choice.number)
@@ -24,8 +32,10 @@ pub fn Scenery.new(river: River) -> Scenery {
   var scenery = Scenery {
     depths: List.filled_by(16, depth => water_outline(current, F64(depth))),
     trees: [],
+    stones: current.rocks.filter(rock => not rock.is_pier).map(rock => stone(edit rng, rock.shape)),
     tufts: Path2D(),
     pebbles: Path2D(),
+    riverbed: sunken_stones(edit rng, current),
   }
 
   scenery.plant(edit rng, current.north, -1.0, current.length)
@@ -45,6 +55,15 @@ fn water_outline(current: Current, depth: F64) -> Path2D {
   polygon(north + south.reversed())
 }
 
+fn sunken_stones(edit rng: Rng, current: Current) -> Path2D {
+  path = Path2D()
+  for x in stations(current.length, 7.0) {
+    add_oval(path, pebble(edit rng, current.across(x, between(edit rng, 0.05, 0.95)), 20.0))
+  }
+
+  path
+}
+
 // Evenly spaced places along all that can be seen of the river.
 fn stations(length: F64, spacing: F64) -> List<F64> {
   count = ((length + 2.0 * overhang) / spacing).to_int_clamped(0, 10_000)
@@ -57,10 +76,16 @@ fn Scenery.plant(edit self, edit rng: Rng, bank: Bank, inland: F64, length: F64)
   for x in stations(length, 7.0) {
     shore = Point(x, bank.y(x))
     away = Point(0.0, inland)
-    add_oval(@pebbles, pebble(edit rng, shore - away * (rng.float().powi(2) * 60.0)))
+    add_oval(@pebbles, pebble(edit rng, shore - away * (rng.float().powi(2) * 60.0), 6.0))
     if x.is_near(bridge_x, 75.0) { continue }
     if rng.chance(0.45) {
       add_tuft(@tufts, shore + away * between(edit rng, 24.0, 420.0))
+    }
+
+    if (x / 70.0 + phase).sin() > 0.6 and rng.chance(0.4) {
+      @stones.push(
+        stone(edit rng, pebble(edit rng, shore + away * between(edit rng, 24.0, 44.0), 17.0))
+      )
     }
 
     at = shore + away * between(edit rng, 68.0, 560.0)
@@ -71,8 +96,8 @@ fn Scenery.plant(edit self, edit rng: Rng, bank: Bank, inland: F64, length: F64)
   }
 }
 
-fn pebble(edit rng: Rng, center: Point) -> Oval {
-  along = between(edit rng, 2.0, 6.0)
+fn pebble(edit rng: Rng, center: Point, largest: F64) -> Oval {
+  along = between(edit rng, largest / 3.0, largest)
   Oval { center, along, across: along * 0.7, axis: Point.toward(between(edit rng, 0.0, tau)) }
 }
 
@@ -111,20 +136,17 @@ fn foliage(edit rng: Rng, center: Point, radius: F64) -> Path2D {
   path
 }
 
-// The corners of a boulder's flat top. Its place stands in for a seed, so no two are alike.
-pub fn summit(shape: Oval) -> List<Point> {
-  List.filled_by(6, i => {
-    wobble = (shape.center.x * F64(i + 1)).sin()
-    shape.edge(tau * F64(i) / 6.0 + 0.25 * wobble, scale: 0.55 + 0.12 * wobble) - 5.0
+// Each ledge is a lumpy outline inside the one before, a little nearer to the sun.
+fn stone(edit rng: Rng, shape: Oval) -> Stone {
+  count = if shape.along > 30.0 { 4 } else { 2 }
+  ledges = List.filled_by(count, height => {
+    scale = 1.0 - 0.9 * F64(height) / F64(count)
+    sunward = (1.0 - scale) * shape.across * 0.24
+    polygon(List.filled_by(11, corner => {
+      angle = tau * (F64(corner) + between(edit rng, -0.35, 0.35)) / 11.0
+      shape.edge(angle, scale: scale - between(edit rng, 0.0, 0.17 - 0.14 * scale)) - sunward
+    }))
   })
-}
 
-// The sloping sides of a boulder, each with how squarely it faces the sun, from -1 to 1.
-pub fn facets(shape: Oval) -> List<(Path2D, F64)> {
-  top = summit(shape)
-  List.filled_by(6, i => {
-    foot = List.filled_by(7, j => shape.edge(tau * (F64(i) + F64(j) / 6.0) / 6.0))
-    outward = (foot[3] - shape.center).limited_to(1.0)
-    (polygon(foot + [top[(i + 1) % 6], top[i]]), outward.dot(Point(-0.7, -0.7)))
-  })
+  Stone { at: shape.center, ledges }
 }

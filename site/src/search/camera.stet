@@ -28,7 +28,7 @@ pub fn Camera.has_on_screen(self, point: Point, margin: F64) -> Bool {
 }
 
 // A scale at which the foam is easy to read, with some map around the glass.
-pub fn Camera.working_scale(self) -> F64 { (min(@size.x, @size.y) / 780.0).clamp(0.8, 1.6) }
+pub fn Camera.working_scale(self) -> F64 { (min(@size.x, @size.y) / 800.0).clamp(0.8, 1.6) }
 
 // The scale at which the whole map just fits.
 pub fn Camera.farthest_scale(self, river_length: F64) -> F64 {

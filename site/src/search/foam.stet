@@ -6,14 +6,14 @@ import ./camera { Camera }
 
 // How many specks would fill the square around the glass, if it were all water.
 const population = 1500
-const lifetime = 4.0
-const tail_size = 14
+const lifetime = 5.0
+const tail_size = 16
 
 // Specks are born a little outside the glass too, so that its upstream edge isn't bare.
 pub const margin = 60.0
 
 // A drifter, and where it has lately been. The oldest place is first.
-pub data Speck { body: Drifter, tail: List<Point>, age: F64, since_sample: F64 = 0.0 }
+pub data Speck { body: Drifter, tail: List<Point>, age: F64 }
 
 // Returns none if there's no water there.
 pub fn speck_at(current: Current, place: Point, age: F64 = 0.0) -> Speck? {
@@ -27,9 +27,9 @@ pub fn Speck.drift(edit self, current: Current, seconds: F64, longest_tail: Int)
     stride = min(remaining, longest_step)
     @body.step(current, seconds: stride)
     remaining -= stride
-    @since_sample += stride
-    if @since_sample > 0.06 {
-      @since_sample = 0.0
+
+    // A tail is measured in distance and not in time, so that slow water can be read too.
+    if @tail[@tail.size - 1].distance_to(@body.at) > 2.9 {
       @tail.push(@body.at)
       if @tail.size > longest_tail { _ = @tail.remove(0) }
     }

@@ -3,6 +3,7 @@ import json { Json }
 import ../river/eddy { Eddy }
 import ../river/point { Point }
 import ../river/river { River, mark_reach }
+import ../river/winding { Kind }
 
 pub type Outcome = found(id: Int) | found_before(id: Int) | running_water | dry_land
 
@@ -58,6 +59,11 @@ pub fn Logbook.record(edit self, outcome: Outcome) {
 pub fn Logbook.record_hint(edit self) { @hints += 1 }
 
 pub fn Logbook.has(self, id: Int) -> Bool { @entries.has(id) }
+
+// In the order that they were marked. A saved id that the river doesn't have is left out.
+pub fn Logbook.entries_of(self, river: River, kind: Kind) -> List<Int> {
+  @entries.filter(id => river.points.get(id)?.kind == kind)
+}
 
 // An eddy is charted once its whirl and every dividing point on its rim are marked.
 pub fn Logbook.has_charted(self, eddy: Eddy) -> Bool {

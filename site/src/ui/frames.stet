@@ -3,19 +3,24 @@
 // There are two canvases. The lower has the land, and is painted only when the view changes. The
 // upper has whatever moves.
 import browser
+import ../paint/bridge
 import ../paint/chart
-import ../paint/pen { begin_picture }
+import ../paint/glass
+import ../paint/drawing { begin_picture }
 import ../paint/scenery { Scenery }
 import ../river/point { Point }
 import ../search/camera { Camera }
+import ../search/foam { Foam }
 import ./game
 import ./viewpoint
 
 pub fn run(canvas: HTMLCanvasElement) {
   land = document.element("canvas#land").get_context("2d") else return
+  water = canvas.get_context("2d") else return
   measure(canvas)
   ResizeObserver(_ => measure(canvas)).observe(canvas)
   scenery = Scenery(game.river)
+  var foam = Foam()
   var painted: Camera? = none
   var last_frame = await Window.next_frame()
   loop {
@@ -29,8 +34,15 @@ pub fn run(canvas: HTMLCanvasElement) {
     if painted != camera {
       begin_picture(land, camera)
       chart.paint(land, game.river.current, scenery, camera)
+      glass.within(land, camera, () => glass.paint_land(land, game.river.current, scenery, camera))
       painted = camera
     }
+
+    foam.advance(game.river.current, camera, seconds)
+    begin_picture(water, camera)
+    glass.within(water, camera, () => glass.paint_foam(water, foam, camera))
+    bridge.paint(water, game.river.current, camera)
+    glass.paint_rim(water, camera)
   }
 }
 

@@ -1,5 +1,16 @@
 // The search that's under way.
+import ../river/point { Point }
 import ../river/river as rivers { Choice }
+import ../search/logbook as logbooks { Logbook }
+import ./words
 
 pub var choice = Choice {}
 pub live river = rivers.generate(@choice)
+pub var logbook = Logbook()
+pub var message: Text = words.welcome
+
+pub fn mark(place: Point) {
+  outcome = @logbook.judge(@river, place)
+  @logbook.record(outcome)
+  @message = words.about_mark(@river, outcome)
+}

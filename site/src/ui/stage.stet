@@ -4,10 +4,17 @@ import extra/gestures
 import extra/zoomable/buttons
 import ../river/point { Point }
 import ./frames
+import ./game
 import ./viewpoint
 
 pub view Stage() {
   var pointers = gestures.Pointers.new()
+  var is_over_glass = false
+
+  fn move(event: PointerEvent) {
+    if @pointers.move(event) is some(motion) { viewpoint.drag(motion) }
+    @is_over_glass = viewpoint.camera.has_in_glass(place_of(event))
+  }
 
   <section class="stage" aria-label="Map">
     <canvas id="land" aria-hidden="true"></canvas>
@@ -16,14 +23,16 @@ pub view Stage() {
       role="application"
       aria-label="The river"
       tabindex="0"
+      class.over-glass={@is_over_glass}
       on.mount={await frames.run(element)}
       on.pointerdown={if event.button == 0 { @pointers.press(event) }}
-      on.pointermove={if @pointers.move(event) is some(motion) { viewpoint.drag(motion) }}
-      on.pointerup={if @pointers.lift(event) { tap(Point(event.x, event.y)) }}
+      on.pointermove={move(event)}
+      on.pointerup={if @pointers.lift(event) { tap(place_of(event)) }}
       on.pointercancel={@pointers.cancel(event)}
       on.wheel.prevent={viewpoint.drag(gestures.wheel(event, always_zooms: true))}
       on.keydown={steer(event)}
     ></canvas>
+    <p class="message" role="status">{game.message}</p>
     <buttons.Buttons
       can_zoom_in={viewpoint.can_zoom_in}
       can_zoom_out={viewpoint.can_zoom_out}
@@ -32,7 +41,12 @@ pub view Stage() {
   </section>
 }
 
-fn tap(pixel: Point) { viewpoint.look_at(viewpoint.camera.point_under(pixel)) }
+fn place_of(event: PointerEvent) -> Point { viewpoint.camera.point_under(Point(event.x, event.y)) }
+
+// Only water that can be seen can be marked. A tap on the paper brings the glass there.
+fn tap(place: Point) {
+  if viewpoint.camera.has_in_glass(place) { game.mark(place) } else { viewpoint.look_at(place) }
+}
 
 fn steer(event: KeyEvent) {
   size = viewpoint.camera.size

@@ -4,7 +4,7 @@ import ../river/point { Point }
 import ../search/camera { Camera, closest_scale }
 import ./game
 
-pub var camera = Camera { center: Point(620.0, 0.0) }
+pub var camera = Camera { center: Point(520.0, -160.0) }
 var goal: Camera? = none
 
 pub live can_zoom_in = @camera.scale < closest_scale

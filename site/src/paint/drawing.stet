@@ -9,7 +9,9 @@ pub type Pen = CanvasRenderingContext2D
 
 pub const paper = "#f3ead3"
 pub const ink = "#4a3b2a"
-pub const serif = `"Iowan Old Style", "Palatino Linotype", Palatino, Georgia, serif`
+
+pub const serif =
+  `"Iowan Old Style", "Palatino Linotype", Palatino, Georgia, "Times New Roman", serif`
 
 // Wipes the canvas, and sets the pen to draw in the river's units.
 pub fn begin_picture(pen: Pen, camera: Camera) {

@@ -1,0 +1,56 @@
+// Plays the page as a person would, with the pointer.
+import test_tabs { BrowserTab, TestColor, css, open_tab, wait }
+import ./river/point { Point }
+
+// Places on the first river.
+pub const pier_nose = Point(257.0, -96.0)
+pub const first_divide = Point(574.0, -157.0)
+pub const first_whirl = Point(582.0, -62.0)
+pub const running_water = Point(480.0, -260.0)
+
+// The middle of the canvas, in pixels. At the usual size of window, a pixel is one of the river's
+// units.
+pub const middle = Point(460.0, 400.0)
+
+// She keeps her own reckoning of where the glass is, so that tests don't lean on the page's camera.
+pub data Searcher { tab: BrowserTab, center: Point = Point(520.0, -160.0) }
+
+pub fn arrive(address: Str = "/") -> Searcher {
+  tab = open_tab(address)
+  tab.set_frame_rate(4)
+  wait(500ms)
+  Searcher { tab }
+}
+
+pub fn Searcher.pixel_of(self, place: Point) -> Point { place - @center + middle }
+
+pub fn Searcher.click(self, place: Point) { @click_pixel(@pixel_of(place)) }
+
+pub fn Searcher.click_pixel(self, pixel: Point) {
+  @tab.point_at("The river", pixel.x, pixel.y)
+  @tab.pointer_down()
+  @tab.pointer_up()
+}
+
+pub fn Searcher.drag_to(edit self, place: Point) {
+  shift = Point((place.x - @center.x).round(), (place.y - @center.y).round())
+  @tab.point_at("The river", middle.x, middle.y)
+  @tab.pointer_down()
+  @tab.point_at("The river", middle.x - shift.x, middle.y - shift.y)
+  @tab.pointer_up()
+  @center += shift
+}
+
+pub fn Searcher.mark(edit self, place: Point) {
+  if place.distance_to(@center) > 200.0 { @drag_to(place) }
+  @click(place)
+}
+
+pub fn Searcher.message(self) -> Text { @tab.texts(css(".message"))[0] }
+
+pub fn Searcher.tallies(self) -> List<Text> { @tab.texts(css(".chapter h2 span")) }
+
+pub fn Searcher.color_of(self, canvas: Str, place: Point) -> TestColor {
+  pixel = @pixel_of(place)
+  @tab.color_at(css(canvas), pixel.x, pixel.y)
+}

@@ -1,0 +1,64 @@
+.notebook {
+  display: flex;
+  flex-direction: column;
+  gap: 1.1rem;
+  padding: 1.3rem 1.4rem;
+  overflow-y: auto;
+  background: var(--page);
+  box-shadow: 0 0 18px rgb(59 46 32 / 0.3);
+  z-index: 1;
+}
+
+h1 { margin: 0; font-size: 1.7rem; font-style: italic; font-weight: 500 }
+.story { margin: 0.4rem 0 0; line-height: 1.4; color: var(--faded-ink) }
+
+h2 {
+  display: flex;
+  justify-content: space-between;
+  margin: 0 0 0.35rem;
+  padding-bottom: 0.3rem;
+  border-bottom: 1px solid var(--ink);
+  font-size: 1.05rem;
+}
+h2 span { font-weight: 400 }
+ol { margin: 0; padding: 0; list-style: none }
+li { margin: 0 }
+
+.entry {
+  display: flex;
+  align-items: center;
+  gap: 0.65rem;
+  width: 100%;
+  padding: 0.3rem 0.2rem;
+  border-radius: 4px;
+  text-align: start;
+  cursor: pointer;
+}
+.entry:hover { background: var(--paper) }
+
+.tag {
+  display: grid;
+  flex: none;
+  place-items: center;
+  width: 1.4rem;
+  height: 1.4rem;
+  border-radius: 50%;
+  background: var(--red-ink);
+  color: var(--page);
+  font-size: 0.78rem;
+  font-weight: 700;
+}
+
+.advice {
+  display: flex;
+  align-items: center;
+  gap: 0.75rem;
+  margin: 0.5rem 0 0;
+  color: var(--faded-ink);
+  font-style: italic;
+  line-height: 1.3;
+}
+.sketch { flex: none; width: 3.2rem }
+.sketch .pool { fill: #14505f }
+.sketch .eye { fill: #fbd66e }
+.sketch path { fill: none; stroke: #bfe6e2; stroke-width: 1.2; stroke-linecap: round }

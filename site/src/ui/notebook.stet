@@ -1,0 +1,60 @@
+// The searcher's notebook, which has one entry for each point that she has marked.
+import ../river/winding { Kind }
+import ./game
+import ./viewpoint
+import ./words
+
+pub view Notebook() {
+  <aside class="notebook" aria-label="Notebook">
+    <header>
+      <h1>"Where Lost Boots Go"</h1>
+      <p class="story">
+        "Someone dropped a boot off the bridge, and it is still circling somewhere. Mark every still point, and the map will show where."
+      </p>
+    </header>
+    <Chapter kind={:whirl} title="Whirls" advice="Foam goes round and round a whirl. Mark its eye.">
+      for id in game.logbook.entries_of(game.river, :whirl) {
+        <li><button class="plain entry" on.click={visit(id)}>"A whirl"</button></li>
+      }
+    </Chapter>
+    <Chapter
+      kind={:divide}
+      title="Dividing points"
+      advice="Foam slows, and parts two ways. Look at the edge of each eddy, and at both ends of each pier and boulder."
+    >
+      for position, id in game.logbook.entries_of(game.river, :divide) key id {
+        <li>
+          <button class="plain entry" on.click={visit(id)}>
+            <span class="tag">"{position + 1}"</span>
+            <span>{words.whereabouts(game.river, id)}</span>
+          </button>
+        </li>
+      }
+    </Chapter>
+  </aside>
+}
+
+view Chapter(kind: Kind, title: Str, advice: Str, children: view()) {
+  live found = game.logbook.entries_of(game.river, kind).size
+  live total = game.river.points.count(point => point.kind == kind)
+
+  <section class="chapter chapter-{kind.name}">
+    <h2>{title} <span>"{@found} of {@total}"</span></h2>
+    <ol>children()</ol>
+    if @found < @total { <p class="advice"><Sketch kind={kind}/>{advice}</p> }
+  </section>
+}
+
+// How the foam looks round each kind of point.
+pub view Sketch(kind: Kind) {
+  <svg class="sketch" viewBox="-24 -24 48 48" aria-hidden="true">
+    <circle class="pool" r="24"/>
+    match kind {
+      :whirl => <path d="M7 0A7 6 0 1 1 0-6M-13 0A13 11 0 1 1 0 11M13 12A19 16 0 1 1 6-15"/>
+      :divide => <path d="M-20-3Q-3-3-3-20M20-3Q3-3 3-20M-20 3Q-3 3-3 20M20 3Q3 3 3 20M-18-9Q-11-11-9-18M18-9Q11-11 9-18M-18 9Q-11 11-9 18M18 9Q11 11 9 18"/>
+    }
+    <circle class="eye" r="2.2"/>
+  </svg>
+}
+
+fn visit(id: Int) { viewpoint.look_at(game.river.points[id].at) }

@@ -1,0 +1,70 @@
+import test_tabs { TestColor, wait }
+import ../searcher { arrive, first_whirl, middle }
+
+with test_tabs
+
+test "the map can be dragged, and shown whole" {
+  var her = arrive()
+  expect her.color_of("#land", Point(100.0, -20.0)) == TestColor { r: 228, g: 233, b: 217, a: 255 }
+  her.drag_to(Point(200.0, 0.0))
+  wait(500ms)
+  expect her.color_of("#land", Point(-200.0, 0.0)).a == 0
+  her.tab.press_in("The river", "0")
+  wait(2s)
+  expect her.tab.is_disabled("Zoom out")
+}
+
+test "foam shows in the glass, and nowhere else" {
+  her = arrive()
+  wait(1s)
+  expect her.color_of("#land", first_whirl).r < 60
+  var inside = 0, outside = 0
+  for y in -60..0 {
+    if her.color_of("#water", Point(580.0, F64(y))).a > 0 { inside += 1 }
+    if her.color_of("#water", Point(842.0, F64(y))).a > 0 { outside += 1 }
+  }
+
+  expect inside > 5 and outside == 0
+}
+
+test "a drag that ends on a whirl doesn't mark it, and nor does a right click" {
+  var her = arrive()
+  her.drag_to(first_whirl)
+  her.tab.right_click("The river")
+  her.drag_to(first_whirl + 20.0)
+  expect her.tallies() == ["0 of 4", "0 of 11"]
+  her.click(first_whirl)
+  expect her.tallies() == ["1 of 4", "0 of 11"]
+}
+
+test "a click on the paper marks nothing, and brings the glass there" {
+  her = arrive()
+  her.click(Point(886.0, 152.0))
+  expect her.tallies() == ["0 of 4", "0 of 11"]
+  wait(2s)
+  her.click_pixel(middle)
+  expect her.tallies() == ["1 of 4", "0 of 11"]
+}
+
+test "a mark lands where the pointer is after zooming" {
+  her = arrive()
+  her.tab.click("Zoom in")
+  wait(2s)
+  her.click_pixel(middle + (first_whirl - her.center) * 2.0)
+  expect her.tallies() == ["1 of 4", "0 of 11"]
+}
+
+test "a pinch or an interrupted touch marks nothing, and a tap still works afterward" {
+  var her = arrive()
+  her.drag_to(first_whirl)
+  her.tab.finger_down("The river", middle.x, middle.y)
+  her.tab.cancel_touch()
+  her.tab.finger_down("The river", middle.x, middle.y)
+  her.tab.finger_down("The river", middle.x + 50.0, middle.y, finger: 2)
+  her.tab.finger_move("The river", middle.x + 100.0, middle.y, finger: 2)
+  her.tab.finger_up(finger: 2)
+  her.tab.finger_up()
+  expect her.tallies() == ["0 of 4", "0 of 11"]
+  her.tab.tap("The river")
+  expect her.tallies() == ["1 of 4", "0 of 11"]
+}
