@@ -42,16 +42,18 @@ fn gaps_around(current: Current, at: Point) -> List<Point> {
   })
 }
 
-fn circuit_from(current: Current, start: Point) -> Line? {
+// The path of a drifter that's dropped at `start`, if it comes round to there again.
+pub fn circuit_from(current: Current, start: Point) -> Line? {
   var pen = try drifter.drop(current, start)
   var line = Line { points: [start] }
   var has_left = false
   for _ in 0..4000 {
+    before = pen.at
     pen.step(current)
     line.points.push(pen.at)
     distance = pen.at.distance_to(start)
     if distance > widest { return none }
-    if has_left and distance < 1.5 { return line }
+    if has_left and distance < max(1.5, pen.at.distance_to(before)) { return line }
     if distance > 15.0 { has_left = true }
   }
 

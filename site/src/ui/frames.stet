@@ -1,16 +1,18 @@
 // The loop that moves everything on, and paints it.
 //
-// There are two canvases. The lower has the land, and is painted only when the view changes. The
-// upper has whatever moves.
+// There are two canvases. The lower has the land and the ink, and is painted only when those
+// change. The upper has whatever moves, and whatever stands above that.
 import browser
 import ../paint/bridge
 import ../paint/chart
+import ../paint/drawing { Pen, begin_picture }
 import ../paint/glass
-import ../paint/drawing { begin_picture }
 import ../paint/scenery { Scenery }
+import ../paint/survey as surveys { Survey, paint_marks }
 import ../river/point { Point }
 import ../search/camera { Camera }
 import ../search/foam { Foam }
+import ../search/inking { Inking }
 import ./game
 import ./viewpoint
 
@@ -20,7 +22,8 @@ pub fn run(canvas: HTMLCanvasElement) {
   measure(canvas)
   ResizeObserver(_ => measure(canvas)).observe(canvas)
   scenery = Scenery(game.river)
-  var foam = Foam()
+  survey = Survey(game.river)
+  var foam = Foam(), inking = Inking()
   var painted: Camera? = none
   var last_frame = await Window.next_frame()
   loop {
@@ -30,23 +33,37 @@ pub fn run(canvas: HTMLCanvasElement) {
     seconds = min(now - last_frame, 250.0) / 1000.0
     last_frame = now
     viewpoint.advance(seconds)
-    camera = viewpoint.camera
-    if painted != camera {
-      begin_picture(land, camera)
-      chart.paint(land, game.river.current, scenery, camera)
-      glass.within(land, camera, () => glass.paint_land(land, game.river.current, scenery, camera))
-      painted = camera
+    foam.advance(game.river.current, viewpoint.camera, seconds)
+    if inking.advance(game.logbook, seconds) or painted != viewpoint.camera {
+      paint_land(land, scenery, survey, inking)
+      painted = viewpoint.camera
     }
 
-    foam.advance(game.river.current, camera, seconds)
-    begin_picture(water, camera)
-    glass.within(water, camera, () => glass.paint_foam(water, foam, camera))
-    bridge.paint(water, game.river.current, camera)
-    glass.paint_rim(water, camera)
+    paint_water(water, foam, inking)
   }
 }
 
 fn measure(canvas: HTMLCanvasElement) {
   box = canvas.get_bounding_client_rect()
   viewpoint.resize(Point(box.width, box.height))
+}
+
+fn paint_land(pen: Pen, scenery: Scenery, survey: Survey, inking: Inking) {
+  camera = viewpoint.camera
+  begin_picture(pen, camera)
+  chart.paint(pen, game.river.current, scenery, camera)
+  survey.paint(pen, game.river, inking, camera, :on_paper)
+  glass.within(pen, camera, () => {
+    glass.paint_land(pen, game.river.current, scenery, camera)
+    survey.paint(pen, game.river, inking, camera, :in_glass)
+  })
+}
+
+fn paint_water(pen: Pen, foam: Foam, inking: Inking) {
+  camera = viewpoint.camera
+  begin_picture(pen, camera)
+  glass.within(pen, camera, () => glass.paint_foam(pen, foam, camera))
+  bridge.paint(pen, game.river.current, camera)
+  glass.paint_rim(pen, camera)
+  paint_marks(pen, game.river, game.logbook, inking, camera)
 }
