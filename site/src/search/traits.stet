@@ -1,0 +1,35 @@
+// The things that a clue can say about an eddy.
+import ../river/current { Current }
+import ../river/eddy { Eddy }
+import ../river/point { Point }
+import ../river/river { River }
+
+pub table Trait | label: Str | denial: Str {
+  clockwise | "clockwise" | "The boot doesn’t circle clockwise."
+  counterclockwise | "counterclockwise" | "The boot doesn’t circle counterclockwise."
+  upper | "upper reach" | "The boot isn’t in the upper reach."
+  middle | "middle reach" | "The boot isn’t in the middle reach."
+  lower | "lower reach" | "The boot isn’t in the lower reach."
+  north | "north side" | "The boot isn’t on the north side."
+  south | "south side" | "The boot isn’t on the south side."
+  backwater | "backwater" | "The boot isn’t in a backwater."
+  offshore | "offshore" | "The boot isn’t offshore."
+}
+
+// The map is cut into three reaches of equal length.
+pub const reaches: [Trait; 3] = [:upper, :middle, :lower]
+
+pub fn reach_of(current: Current, place: Point) -> Trait {
+  reaches[(3.0 * place.x / current.length).to_int_clamped(0, 2)]
+}
+
+pub fn traits_of(river: River, eddy: Eddy) -> List<Trait> {
+  is_north = eddy.center.y < river.current.across(eddy.center.x, 0.5).y
+  touches_bank = eddy.corners.any(id => river.points[id].shore is some(:north_bank | :south_bank))
+  [
+    if eddy.is_clockwise { :clockwise } else { :counterclockwise },
+    reach_of(river.current, eddy.center),
+    if is_north { :north } else { :south },
+    if touches_bank { :backwater } else { :offshore },
+  ]
+}
