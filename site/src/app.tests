@@ -35,3 +35,21 @@ test "an entry takes the glass back to its point" {
   her.click_pixel(middle)
   expect her.message() == "That one is already in your notebook."
 }
+
+test "charting an eddy brings up its lost thing, whose clue crosses eddies off" {
+  var her = arrive()
+  her.mark(Point(886.0, 152.0))
+  her.mark(first_whirl)
+  expect her.message() == "A whirl: Widow’s Wheel. Now find the dividing point on its rim."
+  expect her.tab.texts(css(".traits")) == [
+    "counterclockwise, middle reach, south side, offshore",
+    "counterclockwise, upper reach, north side, offshore",
+  ]
+  expect her.tab.count(css(".clue, .ruled-out, .entry .thing")) == 0
+  her.mark(first_divide)
+  clue = "“The boot isn’t in the upper reach.”"
+  expect her.message() == "Widow’s Wheel is charted, and up bobs a rubber duck. {clue}"
+  expect her.tab.texts(css(".clue")) == [clue]
+  expect her.tab.name_of(css(".entry .thing")) == "a rubber duck"
+  expect her.tab.texts(css(".ruled-out b")) == ["Widow’s Wheel"]
+}

@@ -4,6 +4,7 @@ import math { tau }
 import ../river/current { Current, Rock }
 import ../river/point { Point }
 import ../search/camera { Camera, map_half_height }
+import ../search/traits { reaches }
 import ./drawing {
   Pen, add_line, cast_shadow, circle, ellipse, fill, ink, letter, paper, polygon, rectangle, stroke,
 }
@@ -15,6 +16,7 @@ pub fn paint(pen: Pen, current: Current, scenery: Scenery, camera: Camera) {
   fill(pen, sheet(current), "#e9dfbd")
   paint_water(pen, scenery)
   stroke(pen, graticule(current), "rgb(74 59 42 / 0.1)", 1.0)
+  paint_reach_lines(pen, current)
   stroke(pen, scenery.tufts, "#9a9868", 1.1)
   for rock in current.rocks { paint_rock(pen, rock) }
   for stone in scenery.stones { paint_stone(pen, stone) }
@@ -29,10 +31,11 @@ pub fn paint(pen: Pen, current: Current, scenery: Scenery, camera: Camera) {
   pen.restore()
   stroke(pen, sheet(current), ink, 1.5)
   stroke(pen, sheet(current, margin: 10.0), ink, 4.0)
+  paint_reach_names(pen, current)
   paint_compass(pen, Point(140.0, map_half_height - 130.0))
 }
 
-pub fn sheet(current: Current, margin: F64 = 0.0) -> Path2D {
+fn sheet(current: Current, margin: F64 = 0.0) -> Path2D {
   rectangle(-margin, -map_half_height - margin, current.length + margin, map_half_height + margin)
 }
 
@@ -47,6 +50,20 @@ fn graticule(current: Current) -> Path2D {
   }
 
   path
+}
+
+fn paint_reach_lines(pen: Pen, current: Current) {
+  third = current.length / 3.0
+  pen.set_line_dash([16.0, 7.0, 1.0, 7.0])
+  stroke(pen, rectangle(third, -map_half_height, 2.0 * third, map_half_height), "#9b937a", 1.5)
+  pen.set_line_dash(List<F64>())
+}
+
+fn paint_reach_names(pen: Pen, current: Current) {
+  for i, reach in reaches {
+    at = Point(current.length * (F64(i) + 0.5) / 3.0, map_half_height + 62.0)
+    letter(pen, reach.label, at, "small-caps {24.0 + current.length / 100.0}px")
+  }
 }
 
 // Engravers showed water by lines that echo the shore, and fade as they leave it.

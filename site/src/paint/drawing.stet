@@ -10,6 +10,8 @@ pub type Pen = CanvasRenderingContext2D
 pub const paper = "#f3ead3"
 pub const ink = "#4a3b2a"
 
+pub const red_ink = "#a83820"
+
 pub const serif =
   `"Iowan Old Style", "Palatino Linotype", Palatino, Georgia, "Times New Roman", serif`
 

@@ -9,9 +9,7 @@ import ../river/streamlines
 import ../search/camera { Camera }
 import ../search/inking { Inking }
 import ../search/logbook { Logbook }
-import ./drawing { Pen, add_line, circle, fill, ink, letter, line, paper, polygon, stroke }
-
-const red_ink = "#a83820"
+import ./drawing { Pen, add_line, circle, fill, ink, letter, line, paper, polygon, red_ink, stroke }
 
 // The same survey is drawn in ink on the paper, and in light in the glass.
 pub table Medium | border: Str | wash: F64 | lightness: Int {

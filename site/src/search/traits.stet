@@ -4,16 +4,16 @@ import ../river/eddy { Eddy }
 import ../river/point { Point }
 import ../river/river { River }
 
-pub table Trait | label: Str | denial: Str {
-  clockwise | "clockwise" | "The boot doesn’t circle clockwise."
+pub table Trait    | label: Str         | denial: Str {
+  clockwise        | "clockwise"        | "The boot doesn’t circle clockwise."
   counterclockwise | "counterclockwise" | "The boot doesn’t circle counterclockwise."
-  upper | "upper reach" | "The boot isn’t in the upper reach."
-  middle | "middle reach" | "The boot isn’t in the middle reach."
-  lower | "lower reach" | "The boot isn’t in the lower reach."
-  north | "north side" | "The boot isn’t on the north side."
-  south | "south side" | "The boot isn’t on the south side."
-  backwater | "backwater" | "The boot isn’t in a backwater."
-  offshore | "offshore" | "The boot isn’t offshore."
+  upper            | "upper reach"      | "The boot isn’t in the upper reach."
+  middle           | "middle reach"     | "The boot isn’t in the middle reach."
+  lower            | "lower reach"      | "The boot isn’t in the lower reach."
+  north            | "north side"       | "The boot isn’t on the north side."
+  south            | "south side"       | "The boot isn’t on the south side."
+  backwater        | "backwater"        | "The boot isn’t in a backwater."
+  offshore         | "offshore"         | "The boot isn’t offshore."
 }
 
 // The map is cut into three reaches of equal length.

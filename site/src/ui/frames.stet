@@ -6,11 +6,13 @@ import browser
 import ../paint/bridge
 import ../paint/chart
 import ../paint/drawing { Pen, begin_picture }
+import ../paint/finds
 import ../paint/glass
 import ../paint/scenery { Scenery }
 import ../paint/survey as surveys { Survey, paint_marks }
 import ../river/point { Point }
 import ../search/camera { Camera }
+import ../search/flotsam { Flotsam }
 import ../search/foam { Foam }
 import ../search/inking { Inking }
 import ./game
@@ -24,6 +26,7 @@ pub fn run(canvas: HTMLCanvasElement) {
   scenery = Scenery(game.river)
   survey = Survey(game.river)
   var foam = Foam(), inking = Inking()
+  var flotsam = Flotsam(game.river, game.mystery.hiding_place)
   var painted: Camera? = none
   var last_frame = await Window.next_frame()
   loop {
@@ -34,12 +37,13 @@ pub fn run(canvas: HTMLCanvasElement) {
     last_frame = now
     viewpoint.advance(seconds)
     foam.advance(game.river.current, viewpoint.camera, seconds)
+    flotsam.advance(game.river.current, seconds)
     if inking.advance(game.logbook, seconds) or painted != viewpoint.camera {
       paint_land(land, scenery, survey, inking)
       painted = viewpoint.camera
     }
 
-    paint_water(water, foam, inking)
+    paint_water(water, foam, flotsam, inking)
   }
 }
 
@@ -59,11 +63,13 @@ fn paint_land(pen: Pen, scenery: Scenery, survey: Survey, inking: Inking) {
   })
 }
 
-fn paint_water(pen: Pen, foam: Foam, inking: Inking) {
+fn paint_water(pen: Pen, foam: Foam, flotsam: Flotsam, inking: Inking) {
   camera = viewpoint.camera
   begin_picture(pen, camera)
   glass.within(pen, camera, () => glass.paint_foam(pen, foam, camera))
+  finds.paint_things(pen, game.river, game.mystery, flotsam, inking, camera)
   bridge.paint(pen, game.river.current, camera)
   glass.paint_rim(pen, camera)
+  finds.paint_names(pen, game.river, game.mystery, inking, camera)
   paint_marks(pen, game.river, game.logbook, inking, camera)
 }

@@ -2,15 +2,17 @@
 import ../river/point { Point }
 import ../river/river as rivers { Choice }
 import ../search/logbook as logbooks { Logbook }
+import ../search/mystery as mysteries { Mystery }
 import ./words
 
 pub var choice = Choice {}
 pub live river = rivers.generate(@choice)
+pub live mystery = Mystery(@river)
 pub var logbook = Logbook()
 pub var message: Text = words.welcome
 
 pub fn mark(place: Point) {
   outcome = @logbook.judge(@river, place)
   @logbook.record(outcome)
-  @message = words.about_mark(@river, outcome)
+  @message = words.about_mark(@river, @mystery, @logbook, outcome)
 }

@@ -1,5 +1,7 @@
 // The searcher's notebook, which has one entry for each point that she has marked.
+import ../paint/survey { hue_of }
 import ../river/winding { Kind }
+import ../search/things { Thing, details, outline }
 import ./game
 import ./viewpoint
 import ./words
@@ -14,7 +16,8 @@ pub view Notebook() {
     </header>
     <Chapter kind={:whirl} title="Whirls" advice="Foam goes round and round a whirl. Mark its eye.">
       for id in game.logbook.entries_of(game.river, :whirl) {
-        <li><button class="plain entry" on.click={visit(id)}>"A whirl"</button></li>
+        index = game.river.eddies.find_where(eddy => eddy.whirl == id) else continue
+        <li><WhirlEntry index={index}/></li>
       }
     </Chapter>
     <Chapter
@@ -43,6 +46,38 @@ view Chapter(kind: Kind, title: Str, advice: Str, children: view()) {
     <ol>children()</ol>
     if @found < @total { <p class="advice"><Sketch kind={kind}/>{advice}</p> }
   </section>
+}
+
+view WhirlEntry(index: Int) {
+  live eddy = game.river.eddies[index]
+  live haunt = game.mystery.haunts[index]
+  live is_charted = game.logbook.has_charted(@eddy)
+  live is_ruled_out = game.mystery.is_ruled_out(index, game.river, game.logbook)
+
+  <button class="plain entry" class.ruled-out={@is_ruled_out} on.click={visit(@eddy.whirl)}>
+    <span class="portrait" style.background-color="hsl({hue_of(index)} 55% 80%)">
+      if @is_charted {
+        <Picture thing={@haunt.thing}/>
+      } else {
+        <span aria-hidden="true">"?"</span>
+      }
+    </span>
+    <span class="lines">
+      <span class="heading">
+        <b>{@haunt.name}</b>
+        if @is_ruled_out { <small class="verdict">"no boot here"</small> }
+      </span>
+      <small class="traits">{@haunt.traits.map(it => it.label).join(", ")}</small>
+      if @is_charted { <i class="clue">{words.testimony(@haunt)}</i> }
+    </span>
+  </button>
+}
+
+view Picture(thing: Thing) {
+  <svg class="thing" viewBox="-17 -17 34 34" role="img" aria-label={thing.label}>
+    <path d={outline(thing)} fill={thing.color}/>
+    <path d={details(thing)} fill="none"/>
+  </svg>
 }
 
 // How the foam looks round each kind of point.

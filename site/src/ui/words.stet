@@ -1,18 +1,39 @@
 // What the page says about the things that are found.
 import ../river/river { River }
-import ../search/logbook { Outcome }
+import ../search/logbook { Logbook, Outcome }
+import ../search/mystery { Haunt, Mystery }
 
 pub const welcome = "Drag the map under the glass. Mark where the foam stands still: the eye of a whirl, or where a stream divides."
 
-pub fn about_mark(river: River, outcome: Outcome) -> Text {
+// The logbook already has the mark.
+pub fn about_mark(river: River, mystery: Mystery, logbook: Logbook, outcome: Outcome) -> Text {
   match outcome {
-    :found(id) if river.points[id].kind == :whirl =>
-      "A whirl! The water circles it and never leaves."
-    :found(id) => "A dividing point, {whereabouts(river, id)}. Nothing afloat can cross a border."
+    :found(id) => about_find(river, mystery, logbook, id)
     :found_before(_) => "That one is already in your notebook."
     :running_water => "The water runs on there."
     :dry_land => "That’s dry land. Still points lie in the water, or right at its edge."
   }
+}
+
+fn about_find(river: River, mystery: Mystery, logbook: Logbook, id: Int) -> Text {
+  for i, eddy in river.eddies {
+    haunt = mystery.haunts[i]
+    if logbook.has_charted(eddy) and (eddy.whirl == id or eddy.corners.has(id)) {
+      return "{haunt.name} is charted, and up bobs {haunt.thing.label}. {testimony(haunt)}"
+    }
+
+    if eddy.whirl == id {
+      corners = if eddy.corners.size == 1 { "point" } else { "points" }
+      return "A whirl: {haunt.name}. Now find the dividing {corners} on its rim."
+    }
+  }
+
+  "A dividing point, {whereabouts(river, id)}. Nothing afloat can cross a border."
+}
+
+pub fn testimony(haunt: Haunt) -> Text {
+  clue = haunt.clue else return "It has seen nothing."
+  "“{clue.denial}”"
 }
 
 // Where a dividing point is.
