@@ -1,6 +1,7 @@
-import test_tabs { css, wait }
+import test_tabs { TestColor, css, wait }
 import ./river/point { Point }
-import ./searcher { arrive, first_divide, first_whirl, middle, pier_nose, running_water }
+import ./river/river { Choice, generate }
+import ./searcher { Searcher, arrive, first_divide, first_whirl, middle, pier_nose, running_water }
 
 with test_tabs
 
@@ -42,8 +43,8 @@ test "charting an eddy brings up its lost thing, whose clue crosses eddies off" 
   her.mark(first_whirl)
   expect her.message() == "A whirl: Widow’s Wheel. Now find the dividing point on its rim."
   expect her.tab.texts(css(".traits")) == [
-    "counterclockwise, middle reach, south side, offshore",
-    "counterclockwise, upper reach, north side, offshore",
+    "counterclockwise, middle reach, south, offshore",
+    "counterclockwise, upper reach, north, offshore",
   ]
   expect her.tab.count(css(".clue, .ruled-out, .entry .thing")) == 0
   her.mark(first_divide)
@@ -52,4 +53,44 @@ test "charting an eddy brings up its lost thing, whose clue crosses eddies off" 
   expect her.tab.texts(css(".clue")) == [clue]
   expect her.tab.name_of(css(".entry .thing")) == "a rubber duck"
   expect her.tab.texts(css(".ruled-out b")) == ["Widow’s Wheel"]
+}
+
+const last_whirl = Point(1651.0, 135.0)
+
+// Watches one spot of the boot's circuit for two laps.
+fn sees_boot(her: Searcher) -> Bool {
+  for _ in 0..32 {
+    wait(250ms)
+    color = her.color_of("#water", last_whirl + Point(0.0, 32.0))
+    if color == (TestColor { r: 226, g: 69, b: 47, a: 255 }) { return true }
+  }
+
+  false
+}
+
+test "the last mark, and no earlier one, shows which eddy holds the boot" {
+  set_time_limit(120s)
+  var her = arrive()
+  her.mark(running_water)
+  for point in generate(Choice {}).points[1..] { her.mark(point.at) }
+  expect her.tallies() == ["4 of 4", "10 of 11"] and her.tab.count(css(".ending")) == 0
+  expect not sees_boot(her)
+  her.mark(pier_nose)
+  expect her.message()
+    == "The map is finished. The boot is in The Slow Waltz, chasing a teacup round and round."
+  expect her.tab.texts(css(".ending p")) == ["Found in The Slow Waltz after 1 miss and 0 hints"]
+  expect her.tab.texts(css(".ruled-out b")) == ["Widow’s Wheel", "Otter’s Ladle", "The Dawdle"]
+
+  // The glass goes to the boot by itself.
+  wait(3s)
+  her.center = last_whirl
+  expect sees_boot(her)
+
+  // The whole map is shown without the glass, until she clicks on it.
+  her.tab.click("See your map")
+  wait(3s)
+  expect her.color_of("#land", her.center).g > 120
+  her.click_pixel(middle)
+  wait(3s)
+  expect her.color_of("#land", her.center).g < 120
 }

@@ -33,6 +33,11 @@ pub fn Searcher.click_pixel(self, pixel: Point) {
 }
 
 pub fn Searcher.drag_to(edit self, place: Point) {
+  if place.distance_to(@center) > 380.0 {
+    @drag_to((place + @center) / 2.0)
+    return @drag_to(place)
+  }
+
   shift = Point((place.x - @center.x).round(), (place.y - @center.y).round())
   @tab.point_at("The river", middle.x, middle.y)
   @tab.pointer_down()

@@ -12,13 +12,13 @@ import ./scenery { Scenery, Stone }
 // Draws only inside the glass.
 pub fn within(pen: Pen, camera: Camera, draw: fn()) {
   pen.save()
-  pen.clip(circle(camera.center, camera.glass_radius()), :nonzero)
+  pen.clip(circle(camera.center, camera.open_radius()), :nonzero)
   draw()
   pen.restore()
 }
 
 pub fn paint_land(pen: Pen, current: Current, scenery: Scenery, camera: Camera) {
-  fill(pen, circle(camera.center, camera.glass_radius()), "#7fa254")
+  fill(pen, circle(camera.center, camera.open_radius()), "#7fa254")
   stroke(pen, scenery.depths[0], "#6d9149", 70.0)
   stroke(pen, scenery.tufts, "#587c3c", 1.6)
   stroke(pen, scenery.depths[0], "#cdbd8c", 20.0)
@@ -97,8 +97,9 @@ pub fn paint_foam(pen: Pen, foam: Foam, camera: Camera) {
 
 // A brass ring, and the cross at which the keyboard marks.
 pub fn paint_rim(pen: Pen, camera: Camera) {
+  if camera.opening == 0.0 { return }
   Point { x, y } = camera.center
-  radius = camera.glass_radius()
+  radius = camera.open_radius()
   width = radius * 0.04
   gloom = pen.create_radial_gradient(x, y, radius * 0.8, x, y, radius * 1.14)
   gloom.add_color_stop(0, "rgb(4 24 28 / 0)")

@@ -46,7 +46,7 @@ pub fn Survey.paint(self, pen: Pen, river: River, inking: Inking, camera: Camera
     hue = hue_of(index)
     wash = min(inking.of_eddy(eddy) * 3.0, 1.0) * medium.wash
     if wash > 0.0 {
-      fill(pen, polygon(eddy.rim.points), "hsl({hue} 62% 66% / {wash})")
+      fill(pen, polygon(eddy.rim.points), "hsl({hue} 52% 68% / {wash})")
     }
 
     opacity = min(inking.of_point(eddy.whirl) * 4.0, 1.0) * 0.5

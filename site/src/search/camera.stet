@@ -8,8 +8,14 @@ pub const map_half_height = 780.0
 pub const closest_scale = 3.0
 const widest_glass = 290.0
 
-// `scale` is in pixels for each of the river's units, and `size` is in pixels.
-pub data Camera { center: Point, scale: F64 = 1.0, size: Point = Point { x: 900.0, y: 800.0 } }
+// `scale` is in pixels for each of the river's units, and `size` is in pixels. `opening` falls from
+// 1 to 0 as the glass is put away.
+pub data Camera {
+  center: Point,
+  scale: F64 = 1.0,
+  opening: F64 = 1.0,
+  size: Point = Point { x: 900.0, y: 800.0 },
+}
 
 pub fn Camera.point_under(self, pixel: Point) -> Point { @center + (pixel - @size / 2.0) / @scale }
 
@@ -21,6 +27,10 @@ pub fn Camera.glass_radius(self) -> F64 { min(widest_glass, 0.46 * min(@size.x, 
 pub fn Camera.has_in_glass(self, point: Point, margin: F64 = 0.0) -> Bool {
   @center.distance_to(point) <= @glass_radius() + margin
 }
+
+pub fn Camera.open_radius(self) -> F64 { @glass_radius() * @opening }
+
+pub fn Camera.shows(self, point: Point) -> Bool { @center.distance_to(point) < @open_radius() }
 
 pub fn Camera.has_on_screen(self, point: Point, margin: F64) -> Bool {
   reach = @size / (2.0 * @scale) + margin

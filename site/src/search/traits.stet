@@ -10,8 +10,8 @@ pub table Trait    | label: Str         | denial: Str {
   upper            | "upper reach"      | "The boot isn’t in the upper reach."
   middle           | "middle reach"     | "The boot isn’t in the middle reach."
   lower            | "lower reach"      | "The boot isn’t in the lower reach."
-  north            | "north side"       | "The boot isn’t on the north side."
-  south            | "south side"       | "The boot isn’t on the south side."
+  north            | "north"            | "The boot isn’t on the north side."
+  south            | "south"            | "The boot isn’t on the south side."
   backwater        | "backwater"        | "The boot isn’t in a backwater."
   offshore         | "offshore"         | "The boot isn’t offshore."
 }

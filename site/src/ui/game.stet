@@ -9,6 +9,7 @@ pub var choice = Choice {}
 pub live river = rivers.generate(@choice)
 pub live mystery = Mystery(@river)
 pub var logbook = Logbook()
+pub live is_finished = @logbook.has_finished(@river)
 pub var message: Text = words.welcome
 
 pub fn mark(place: Point) {

@@ -12,6 +12,21 @@
 h1 { margin: 0; font-size: 1.7rem; font-style: italic; font-weight: 500 }
 .story { margin: 0.4rem 0 0; line-height: 1.4; color: var(--faded-ink) }
 
+.ending {
+  display: grid;
+  grid-template-columns: auto 1fr;
+  align-items: center;
+  gap: 0.7rem;
+  margin-top: 0.7rem;
+  padding: 0.8rem;
+  border: 3px double var(--red-ink);
+}
+.ending .thing { width: 3.2rem }
+.ending p { display: grid; margin: 0; line-height: 1.3 }
+.ending b { color: var(--red-ink); font-size: 1.15rem }
+.ending .row { grid-column: 1 / -1; --gap: 0.4rem }
+.ending button { flex: 1 }
+
 h2 {
   display: flex;
   justify-content: space-between;
@@ -27,9 +42,10 @@ li { margin: 0 }
 .entry {
   display: flex;
   align-items: center;
+  justify-content: start;
   gap: 0.65rem;
   width: 100%;
-  padding: 0.3rem 0.2rem;
+  padding: 0.22rem 0.2rem;
   border-radius: 4px;
   text-align: start;
   cursor: pointer;

@@ -3,6 +3,7 @@ import ../paint/survey { hue_of }
 import ../river/winding { Kind }
 import ../search/things { Thing, details, outline }
 import ./game
+import ./moves
 import ./viewpoint
 import ./words
 
@@ -10,9 +11,13 @@ pub view Notebook() {
   <aside class="notebook" aria-label="Notebook">
     <header>
       <h1>"Where Lost Boots Go"</h1>
-      <p class="story">
-        "Someone dropped a boot off the bridge, and it is still circling somewhere. Mark every still point, and the map will show where."
-      </p>
+      if game.is_finished {
+        <Ending/>
+      } else {
+        <p class="story">
+          "Someone dropped a boot off the bridge, and it is still circling somewhere. Mark every still point, and the map will show where."
+        </p>
+      }
     </header>
     <Chapter kind={:whirl} title="Whirls" advice="Foam goes round and round a whirl. Mark its eye.">
       for id in game.logbook.entries_of(game.river, :whirl) {
@@ -27,7 +32,7 @@ pub view Notebook() {
     >
       for position, id in game.logbook.entries_of(game.river, :divide) key id {
         <li>
-          <button class="plain entry" on.click={visit(id)}>
+          <button class="plain entry" on.click={moves.visit(id)}>
             <span class="tag">"{position + 1}"</span>
             <span>{words.whereabouts(game.river, id)}</span>
           </button>
@@ -35,6 +40,23 @@ pub view Notebook() {
       }
     </Chapter>
   </aside>
+}
+
+view Ending() {
+  live misses = Int(game.logbook.misses).with_noun("miss", "misses")
+  live hints = Int(game.logbook.hints).with_noun("hint", "hints")
+
+  <div class="ending">
+    <Picture thing={:boot}/>
+    <p>
+      <b>"Found in {game.mystery.haunts[game.mystery.hiding_place].name}"</b>
+      <span>"after {@misses} and {@hints}"</span>
+    </p>
+    <div class="row">
+      <button class="primary" on.click={viewpoint.zoom(0.0)}>"See your map"</button>
+      <button on.click={moves.visit_boot()}>"Watch the boot"</button>
+    </div>
+  </div>
 }
 
 view Chapter(kind: Kind, title: Str, advice: Str, children: view()) {
@@ -54,7 +76,7 @@ view WhirlEntry(index: Int) {
   live is_charted = game.logbook.has_charted(@eddy)
   live is_ruled_out = game.mystery.is_ruled_out(index, game.river, game.logbook)
 
-  <button class="plain entry" class.ruled-out={@is_ruled_out} on.click={visit(@eddy.whirl)}>
+  <button class="plain entry" class.ruled-out={@is_ruled_out} on.click={moves.visit(@eddy.whirl)}>
     <span class="portrait" style.background-color="hsl({hue_of(index)} 55% 80%)">
       if @is_charted {
         <Picture thing={@haunt.thing}/>
@@ -91,5 +113,3 @@ pub view Sketch(kind: Kind) {
     <circle class="eye" r="2.2"/>
   </svg>
 }
-
-fn visit(id: Int) { viewpoint.look_at(game.river.points[id].at) }

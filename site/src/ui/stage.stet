@@ -5,6 +5,7 @@ import extra/zoomable/buttons
 import ../river/point { Point }
 import ./frames
 import ./game
+import ./moves
 import ./viewpoint
 
 pub view Stage() {
@@ -13,7 +14,7 @@ pub view Stage() {
 
   fn move(event: PointerEvent) {
     if @pointers.move(event) is some(motion) { viewpoint.drag(motion) }
-    @is_over_glass = viewpoint.camera.has_in_glass(place_of(event))
+    @is_over_glass = viewpoint.camera.shows(place_of(event))
   }
 
   <section class="stage" aria-label="Map">
@@ -27,7 +28,7 @@ pub view Stage() {
       on.mount={await frames.run(element)}
       on.pointerdown={if event.button == 0 { @pointers.press(event) }}
       on.pointermove={move(event)}
-      on.pointerup={if @pointers.lift(event) { tap(place_of(event)) }}
+      on.pointerup={if @pointers.lift(event) { moves.tap(place_of(event)) }}
       on.pointercancel={@pointers.cancel(event)}
       on.wheel.prevent={viewpoint.drag(gestures.wheel(event, always_zooms: true))}
       on.keydown={steer(event)}
@@ -42,11 +43,6 @@ pub view Stage() {
 }
 
 fn place_of(event: PointerEvent) -> Point { viewpoint.camera.point_under(Point(event.x, event.y)) }
-
-// Only water that can be seen can be marked. A tap on the paper brings the glass there.
-fn tap(place: Point) {
-  if viewpoint.camera.has_in_glass(place) { game.mark(place) } else { viewpoint.look_at(place) }
-}
 
 fn steer(event: KeyEvent) {
   size = viewpoint.camera.size

@@ -8,7 +8,7 @@ pub var camera = Camera { center: Point(520.0, -160.0) }
 var goal: Camera? = none
 
 pub live can_zoom_in = @camera.scale < closest_scale
-pub live can_zoom_out = @camera.scale > @camera.farthest_scale(game.river.current.length)
+pub live can_zoom_out = @camera.scale > 1.02 * @camera.farthest_scale(game.river.current.length)
 
 pub fn resize(size: Point) { @camera.size = Point(max(size.x, 100.0), max(size.y, 100.0)) }
 
@@ -41,4 +41,8 @@ pub fn look_at(place: Point) {
 
 pub fn advance(seconds: F64) {
   if @goal is some(goal) and @camera.glide(goal, seconds) { @goal = none }
+
+  // The glass is put away when the finished map is seen whole.
+  speed = if game.is_finished and not @can_zoom_out { -3.0 } else { 3.0 }
+  @camera.opening = (@camera.opening + speed * seconds).clamp(0.0, 1.0)
 }

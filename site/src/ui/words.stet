@@ -8,6 +8,7 @@ pub const welcome = "Drag the map under the glass. Mark where the foam stands st
 // The logbook already has the mark.
 pub fn about_mark(river: River, mystery: Mystery, logbook: Logbook, outcome: Outcome) -> Text {
   match outcome {
+    :found(_) if logbook.has_finished(river) => ending(mystery)
     :found(id) => about_find(river, mystery, logbook, id)
     :found_before(_) => "That one is already in your notebook."
     :running_water => "The water runs on there."
@@ -29,6 +30,11 @@ fn about_find(river: River, mystery: Mystery, logbook: Logbook, id: Int) -> Text
   }
 
   "A dividing point, {whereabouts(river, id)}. Nothing afloat can cross a border."
+}
+
+pub fn ending(mystery: Mystery) -> Text {
+  haunt = mystery.haunts[mystery.hiding_place]
+  "The map is finished. The boot is in {haunt.name}, chasing {haunt.thing.label} round and round."
 }
 
 pub fn testimony(haunt: Haunt) -> Text {

@@ -1,0 +1,19 @@
+// What the searcher does, where that changes both her search and her view.
+import ../river/point { Point }
+import ./game
+import ./viewpoint
+
+// Only water that can be seen can be marked. A tap on the paper brings the glass there.
+pub fn tap(place: Point) {
+  if viewpoint.camera.shows(place) { mark(place) } else { viewpoint.look_at(place) }
+}
+
+fn mark(place: Point) {
+  was_finished = game.is_finished
+  game.mark(place)
+  if game.is_finished and not was_finished { visit_boot() }
+}
+
+pub fn visit(id: Int) { viewpoint.look_at(game.river.points[id].at) }
+
+pub fn visit_boot() { visit(game.river.eddies[game.mystery.hiding_place].whirl) }
