@@ -25,3 +25,17 @@ main {
 @media (max-width: 820px) and (orientation: portrait) {
   main { grid-template: 68% minmax(0, 1fr) / minmax(0, 1fr) }
 }
+
+.tools { position: absolute; bottom: 0.5rem; left: 0.5rem; display: flex; gap: 0.25rem }
+
+/* This covers the zoom buttons too, which come from extra/zoomable. */
+.stage > div > button {
+  min-width: 2.25rem;
+  min-height: 2.25rem;
+  border: 1px solid var(--ink);
+  background: var(--page);
+  color: var(--ink);
+  opacity: 1;
+}
+.stage > div > button:hover { background: var(--paper) }
+.stage > div > button:is(:disabled, [aria-disabled="true"]) { border-color: #b5a88d; color: #b5a88d }

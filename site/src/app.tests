@@ -13,6 +13,7 @@ test "each mark is classed, and has one entry however often it's made" {
 
   expect her.message() == "That one is already in your notebook."
   expect her.tallies() == ["1 of 4", "2 of 11"]
+  expect her.tab.texts(css(".reaches b")) == ["3 to find", "4 to find", "5 to find"]
   expect her.tab.count(css(".chapter-whirl li")) == 1
   expect her.tab.texts(css(".chapter-divide li"))
     == ["1 in open water", "2 where the stream strikes a pier"]
@@ -72,13 +73,18 @@ test "the last mark, and no earlier one, shows which eddy holds the boot" {
   set_time_limit(120s)
   var her = arrive()
   her.mark(running_water)
+
+  // The third press tells her nothing new, and isn't counted.
+  for _ in 0..3 { her.tab.click("Hint") }
+  wait(3s)
+  her.center = first_divide
   for point in generate(Choice {}).points[1..] { her.mark(point.at) }
   expect her.tallies() == ["4 of 4", "10 of 11"] and her.tab.count(css(".ending")) == 0
   expect not sees_boot(her)
   her.mark(pier_nose)
   expect her.message()
     == "The map is finished. The boot is in The Slow Waltz, chasing a teacup round and round."
-  expect her.tab.texts(css(".ending p")) == ["Found in The Slow Waltz after 1 miss and 0 hints"]
+  expect her.tab.texts(css(".ending p")) == ["Found in The Slow Waltz after 1 miss and 2 hints"]
   expect her.tab.texts(css(".ruled-out b")) == ["Widow’s Wheel", "Otter’s Ladle", "The Dawdle"]
 
   // The glass goes to the boot by itself.

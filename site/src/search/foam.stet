@@ -9,6 +9,10 @@ const population = 1500
 const lifetime = 5.0
 const tail_size = 16
 
+// A leaf is a speck that the searcher drops, and it lasts longer.
+pub const leaf_lifetime = 14.0
+pub const leaf_tail_size = 140
+
 // Specks are born a little outside the glass too, so that its upstream edge isn't bare.
 pub const margin = 60.0
 

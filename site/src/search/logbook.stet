@@ -4,6 +4,7 @@ import ../river/eddy { Eddy }
 import ../river/point { Point }
 import ../river/river { River, mark_reach }
 import ../river/winding { Kind }
+import ./traits { Trait, reach_of }
 
 pub type Outcome = found(id: Int) | found_before(id: Int) | running_water | dry_land
 
@@ -63,6 +64,15 @@ pub fn Logbook.has(self, id: Int) -> Bool { @entries.has(id) }
 // In the order that they were marked. A saved id that the river doesn't have is left out.
 pub fn Logbook.entries_of(self, river: River, kind: Kind) -> List<Int> {
   @entries.filter(id => river.points.get(id)?.kind == kind)
+}
+
+pub fn Logbook.count_unmarked(self, river: River, reach: Trait) -> Int {
+  var count = 0
+  for id, point in river.points {
+    if not @has(id) and reach_of(river.current, point.at) == reach { count += 1 }
+  }
+
+  count
 }
 
 // An eddy is charted once its whirl and every dividing point on its rim are marked.

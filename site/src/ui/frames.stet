@@ -3,6 +3,7 @@
 // There are two canvases. The lower has the land and the ink, and is painted only when those
 // change. The upper has whatever moves, and whatever stands above that.
 import browser
+import ../paint/aids
 import ../paint/bridge
 import ../paint/chart
 import ../paint/drawing { Pen, begin_picture }
@@ -38,6 +39,7 @@ pub fn run(canvas: HTMLCanvasElement) {
     viewpoint.advance(seconds)
     foam.advance(game.river.current, viewpoint.camera, seconds)
     flotsam.advance(game.river.current, seconds)
+    game.drift_leaves(seconds)
     if inking.advance(game.logbook, seconds) or painted != viewpoint.camera {
       paint_land(land, scenery, survey, inking)
       painted = viewpoint.camera
@@ -66,10 +68,15 @@ fn paint_land(pen: Pen, scenery: Scenery, survey: Survey, inking: Inking) {
 fn paint_water(pen: Pen, foam: Foam, flotsam: Flotsam, inking: Inking) {
   camera = viewpoint.camera
   begin_picture(pen, camera)
-  glass.within(pen, camera, () => glass.paint_foam(pen, foam, camera))
+  glass.within(pen, camera, () => {
+    glass.paint_foam(pen, foam, camera)
+    for leaf in game.leaves { aids.paint_leaf(pen, leaf) }
+  })
+
   finds.paint_things(pen, game.river, game.mystery, flotsam, inking, camera)
   bridge.paint(pen, game.river.current, camera)
   glass.paint_rim(pen, camera)
   finds.paint_names(pen, game.river, game.mystery, inking, camera)
+  if game.hint is some(hint) { aids.paint_hint(pen, hint, game.river) }
   paint_marks(pen, game.river, game.logbook, inking, camera)
 }

@@ -1,6 +1,8 @@
 // The search that's under way.
 import ../river/point { Point }
 import ../river/river as rivers { Choice }
+import ../search/foam { Speck, leaf_lifetime, leaf_tail_size, speck_at }
+import ../search/hint as hints { Hint }
 import ../search/logbook as logbooks { Logbook }
 import ../search/mystery as mysteries { Mystery }
 import ./words
@@ -11,9 +13,40 @@ pub live mystery = Mystery(@river)
 pub var logbook = Logbook()
 pub live is_finished = @logbook.has_finished(@river)
 pub var message: Text = words.welcome
+pub var leaves: List<Speck> = []
+var last_hint: Hint? = none
+
+// A hint goes once its point is marked.
+pub live hint = if @last_hint is some(last) and not @logbook.has(last.id) {
+  @last_hint
+} else {
+  none
+}
 
 pub fn mark(place: Point) {
   outcome = @logbook.judge(@river, place)
   @logbook.record(outcome)
   @message = words.about_mark(@river, @mystery, @logbook, outcome)
+
+  // A miss drops a leaf, which shows where that water goes.
+  if outcome == :running_water and speck_at(@river.current, place) is some(leaf) {
+    @leaves.push(leaf)
+  }
+}
+
+// Asking for a hint that can't be made any plainer costs nothing.
+pub fn ask_for_hint(near: Point) {
+  next = match @hint {
+    some(shown) => Hint { id: shown.id, is_tight: true }
+    none => hints.nearest_to(near, @river, @logbook) else return
+  }
+
+  if @hint != next { @logbook.record_hint() }
+  @last_hint = next
+  @message = words.about_hint(@river, next.id)
+}
+
+pub fn drift_leaves(seconds: F64) {
+  for edit leaf in @leaves { leaf.drift(@river.current, seconds, leaf_tail_size) }
+  @leaves.retain(leaf => leaf.age < leaf_lifetime)
 }

@@ -14,6 +14,16 @@ fn mark(place: Point) {
   if game.is_finished and not was_finished { visit_boot() }
 }
 
+pub fn ask_for_hint() {
+  game.ask_for_hint(viewpoint.camera.center)
+  if game.hint is some(hint) { viewpoint.look_at(hint.center(game.river)) }
+}
+
+pub fn visit_reach(index: Int) {
+  current = game.river.current
+  viewpoint.look_at(current.across(current.length * (F64(index) + 0.5) / 3.0, 0.5))
+}
+
 pub fn visit(id: Int) { viewpoint.look_at(game.river.points[id].at) }
 
 pub fn visit_boot() { visit(game.river.eddies[game.mystery.hiding_place].whirl) }

@@ -12,6 +12,11 @@
 h1 { margin: 0; font-size: 1.7rem; font-style: italic; font-weight: 500 }
 .story { margin: 0.4rem 0 0; line-height: 1.4; color: var(--faded-ink) }
 
+.reaches { display: grid; grid-template-columns: repeat(3, 1fr); gap: 3px; margin-top: 0.8rem }
+.reaches button { display: grid; gap: 0; padding: 0.35rem 0; background: #dce4d6; line-height: 1.2; text-align: center }
+.reaches button:hover { background: #ccdacd }
+.reaches button.done { background: var(--paper); color: var(--faded-ink) }
+
 .ending {
   display: grid;
   grid-template-columns: auto 1fr;

@@ -2,6 +2,7 @@
 import ../paint/survey { hue_of }
 import ../river/winding { Kind }
 import ../search/things { Thing, details, outline }
+import ../search/traits { reaches }
 import ./game
 import ./moves
 import ./viewpoint
@@ -17,6 +18,7 @@ pub view Notebook() {
         <p class="story">
           "Someone dropped a boot off the bridge, and it is still circling somewhere. Mark every still point, and the map will show where."
         </p>
+        <Reaches/>
       }
     </header>
     <Chapter kind={:whirl} title="Whirls" advice="Foam goes round and round a whirl. Mark its eye.">
@@ -40,6 +42,20 @@ pub view Notebook() {
       }
     </Chapter>
   </aside>
+}
+
+view Reaches() {
+  <div class="reaches">
+    for index, reach in reaches key index {
+      left = game.logbook.count_unmarked(game.river, reach)
+      <button class="plain" class.done={left == 0} on.click={moves.visit_reach(index)}>
+        <small>{reach.label}</small>
+        <b>
+          if left == 0 { "all found" } else { "{left} to find" }
+        </b>
+      </button>
+    }
+  </div>
 }
 
 view Ending() {

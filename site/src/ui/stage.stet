@@ -6,6 +6,7 @@ import ../river/point { Point }
 import ./frames
 import ./game
 import ./moves
+import ./toolbar { Toolbar }
 import ./viewpoint
 
 pub view Stage() {
@@ -34,6 +35,7 @@ pub view Stage() {
       on.keydown={steer(event)}
     ></canvas>
     <p class="message" role="status">{game.message}</p>
+    <Toolbar/>
     <buttons.Buttons
       can_zoom_in={viewpoint.can_zoom_in}
       can_zoom_out={viewpoint.can_zoom_out}

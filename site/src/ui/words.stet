@@ -11,7 +11,7 @@ pub fn about_mark(river: River, mystery: Mystery, logbook: Logbook, outcome: Out
     :found(_) if logbook.has_finished(river) => ending(mystery)
     :found(id) => about_find(river, mystery, logbook, id)
     :found_before(_) => "That one is already in your notebook."
-    :running_water => "The water runs on there."
+    :running_water => "The water runs on there. Watch where it takes the leaf."
     :dry_land => "That’s dry land. Still points lie in the water, or right at its edge."
   }
 }
@@ -30,6 +30,13 @@ fn about_find(river: River, mystery: Mystery, logbook: Logbook, id: Int) -> Text
   }
 
   "A dividing point, {whereabouts(river, id)}. Nothing afloat can cross a border."
+}
+
+pub fn about_hint(river: River, id: Int) -> Text {
+  match river.points[id].kind {
+    :whirl => "There’s a whirl inside the ring."
+    :divide => "There’s a dividing point inside the ring, {whereabouts(river, id)}."
+  }
 }
 
 pub fn ending(mystery: Mystery) -> Text {
