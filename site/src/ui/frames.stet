@@ -24,6 +24,14 @@ pub fn run(canvas: HTMLCanvasElement) {
   water = canvas.get_context("2d") else return
   measure(canvas)
   ResizeObserver(_ => measure(canvas)).observe(canvas)
+  loop { await run_river(land, water) }
+}
+
+// Returns when another river is chosen.
+fn run_river(land: Pen, water: Pen) {
+  game.begin()
+  viewpoint.begin()
+  choice = game.river.choice
   scenery = Scenery(game.river)
   survey = Survey(game.river)
   var foam = Foam(), inking = Inking()
@@ -32,6 +40,7 @@ pub fn run(canvas: HTMLCanvasElement) {
   var last_frame = await Window.next_frame()
   loop {
     now = await Window.next_frame()
+    if game.river.choice != choice { return }
 
     // A hidden tab gets no frames, so a long gap counts as a short one.
     seconds = min(now - last_frame, 250.0) / 1000.0

@@ -1,17 +1,23 @@
 // The search that's under way.
+import storage
 import ../river/point { Point }
-import ../river/river as rivers { Choice }
+import ../river/river as rivers
 import ../search/foam { Speck, leaf_lifetime, leaf_tail_size, speck_at }
 import ../search/hint as hints { Hint }
 import ../search/logbook as logbooks { Logbook }
 import ../search/mystery as mysteries { Mystery }
+import ./address
 import ./words
 
-pub var choice = Choice {}
-pub live river = rivers.generate(@choice)
+pub live river = rivers.generate(address.choice)
 pub live mystery = Mystery(@river)
-pub var logbook = Logbook()
+
+// Each river has its own logbook, which every tab shares.
+live shelf = storage.slot("logbooks", Map<Text, Logbook>())
+live title = "{address.choice.number}-{address.choice.length.name}"
+pub live logbook: Logbook = @shelf.value.get(@title) else Logbook()
 pub live is_finished = @logbook.has_finished(@river)
+
 pub var message: Text = words.welcome
 pub var leaves: List<Speck> = []
 var last_hint: Hint? = none
@@ -23,9 +29,17 @@ pub live hint = if @last_hint is some(last) and not @logbook.has(last.id) {
   none
 }
 
+// Clears away whatever belonged to the last river.
+pub fn begin() {
+  @leaves = []
+  @last_hint = none
+  @message = if @is_finished { words.ending(@mystery) } else { words.welcome }
+}
+
 pub fn mark(place: Point) {
   outcome = @logbook.judge(@river, place)
-  @logbook.record(outcome)
+  book = @title
+  @shelf.change(it => it.get_or_insert(book, Logbook()).record(outcome))
   @message = words.about_mark(@river, @mystery, @logbook, outcome)
 
   // A miss drops a leaf, which shows where that water goes.
@@ -41,7 +55,11 @@ pub fn ask_for_hint(near: Point) {
     none => hints.nearest_to(near, @river, @logbook) else return
   }
 
-  if @hint != next { @logbook.record_hint() }
+  book = @title
+  if @hint != next {
+    @shelf.change(it => it.get_or_insert(book, Logbook()).record_hint())
+  }
+
   @last_hint = next
   @message = words.about_hint(@river, next.id)
 }

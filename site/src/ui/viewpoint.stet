@@ -4,13 +4,22 @@ import ../river/point { Point }
 import ../search/camera { Camera, closest_scale }
 import ./game
 
-pub var camera = Camera { center: Point(520.0, -160.0) }
+const below_the_bridge = Point(520.0, -160.0)
+
+pub var camera = Camera { center: below_the_bridge }
 var goal: Camera? = none
 
 pub live can_zoom_in = @camera.scale < closest_scale
 pub live can_zoom_out = @camera.scale > 1.02 * @camera.farthest_scale(game.river.current.length)
 
 pub fn resize(size: Point) { @camera.size = Point(max(size.x, 100.0), max(size.y, 100.0)) }
+
+pub fn begin() {
+  @goal = none
+  @camera.center = below_the_bridge
+  @camera.scale = @camera.working_scale()
+  if game.is_finished { zoom(0.0) }
+}
 
 // A hand on the map stops any glide.
 pub fn drag(motion: Motion) {

@@ -1,0 +1,52 @@
+import test_tabs { css, wait }
+import ../searcher { Searcher, arrive, first_divide, first_whirl, pier_nose }
+
+with test_tabs
+
+fn come_back_to(logbook: Str) -> Searcher {
+  her = arrive()
+  her.tab.store(:local, "logbooks", `{"1-short":` + logbook + `}`)
+  her.tab.reload()
+  wait(500ms)
+  her
+}
+
+test "marks outlast a reload, and aren't entered again after it" {
+  her = arrive()
+  her.click(first_whirl)
+  her.tab.reload()
+  wait(500ms)
+  expect her.tallies() == ["1 of 4", "0 of 11"]
+  her.click(first_whirl)
+  expect her.tallies() == ["1 of 4", "0 of 11"]
+}
+
+test "two tabs share one notebook" {
+  (her, him) = (arrive(), arrive())
+  her.click(first_divide)
+  him.click(first_divide)
+  him.click(pier_nose)
+  her.click(first_whirl)
+  wait(500ms)
+  expect her.tallies() == ["1 of 4", "2 of 11"] and him.tallies() == her.tallies()
+}
+
+test "the search goes on when nothing can be saved" {
+  her = arrive()
+  her.tab.set_storage_full(true)
+  her.click(first_whirl)
+  her.click(first_divide)
+  expect her.tallies() == ["1 of 4", "1 of 11"]
+}
+
+test "a damaged save makes no false or double entries" {
+  her = come_back_to(each(`{"entries":[5,5]}`, `{"entries":[-1,15]}`))
+  her.click(first_whirl)
+  expect her.tallies() == ["1 of 4", "0 of 11"]
+}
+
+test "a finished map is still finished when she comes back" {
+  her = come_back_to(`{"entries":[0,1,2,3,4,5,6,7,8,9,10,11,12,13,14],"misses":3,"hints":1}`)
+  expect her.message().starts_with("The map is finished.") and her.tab.is_disabled("Hint")
+  expect her.tab.texts(css(".ending p")) == ["Found in The Slow Waltz after 3 misses and 1 hint"]
+}
