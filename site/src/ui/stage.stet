@@ -32,7 +32,7 @@ pub view Stage() {
       on.pointerup={if @pointers.lift(event) { moves.tap(place_of(event)) }}
       on.pointercancel={@pointers.cancel(event)}
       on.wheel.prevent={viewpoint.drag(gestures.wheel(event, always_zooms: true))}
-      on.keydown={steer(event)}
+      on.keydown.enter={moves.tap(viewpoint.aim)}
     ></canvas>
     <p class="message" role="status">{game.message}</p>
     <Toolbar/>
@@ -45,10 +45,3 @@ pub view Stage() {
 }
 
 fn place_of(event: PointerEvent) -> Point { viewpoint.camera.point_under(Point(event.x, event.y)) }
-
-fn steer(event: KeyEvent) {
-  size = viewpoint.camera.size
-  motion = gestures.key(event, size.x, size.y) else return
-  event.prevent_default()
-  viewpoint.nudge(motion)
-}

@@ -1,11 +1,14 @@
 // The buttons in the corner of the map.
 import icons { Icon }
+import widgets/tooltips
 import ./chooser { Chooser }
 import ./game
+import ./guide { Guide }
 import ./moves
 
 pub view Toolbar() {
   var is_choosing = false
+  var is_reading = false
 
   <div class="tools">
     <button disabled={game.is_finished} on.click={moves.ask_for_hint()}>
@@ -14,6 +17,16 @@ pub view Toolbar() {
     <button aria-label="Another river" on.click={@is_choosing = true}>
       <Icon name={icons.map}/><span class="wide-only">"Another river"</span>
     </button>
+    <button
+      class="icon"
+      aria-label="How to search"
+      data-tip="How to search"
+      on.click={@is_reading = true}
+    >
+      <Icon name={icons.circle_question_mark}/>
+    </button>
   </div>
+  <tooltips.Tooltips/>
+  if @is_reading { <Guide on.close={@is_reading = false}/> }
   if @is_choosing { <Chooser on.close={@is_choosing = false}/> }
 }

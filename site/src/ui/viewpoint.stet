@@ -9,6 +9,9 @@ const below_the_bridge = Point(520.0, -160.0)
 pub var camera = Camera { center: below_the_bridge }
 var goal: Camera? = none
 
+// Where the cross in the middle of the glass will come to rest.
+pub live aim = @goal?.center else @camera.center
+
 pub live can_zoom_in = @camera.scale < closest_scale
 pub live can_zoom_out = @camera.scale > 1.02 * @camera.farthest_scale(game.river.current.length)
 

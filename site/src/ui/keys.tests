@@ -1,0 +1,35 @@
+import test_tabs { wait }
+import ../searcher { arrive }
+
+with test_tabs
+
+test "the arrows and M mark a point, even before the glass has come to rest" {
+  her = arrive()
+  for key in ["right", "right", "m"] { her.tab.press(key) }
+  expect her.tallies() == ["0 of 4", "1 of 11"]
+  her.tab.key_down("down")
+  for _ in 0..4 { her.tab.key_repeat("down") }
+  her.tab.key_up("down")
+  for key in ["up", "right", "right", "left", "m"] { her.tab.press(key) }
+  expect her.tallies() == ["1 of 4", "1 of 11"]
+}
+
+test "keys zoom as far as the buttons do" {
+  her = arrive()
+  for _ in 0..3 { her.tab.press("+") }
+  wait(2s)
+  expect her.tab.is_disabled("Zoom in") and her.tab.is_enabled("Zoom out")
+  for _ in 0..5 { her.tab.press("-") }
+  wait(2s)
+  expect her.tab.is_enabled("Zoom in") and her.tab.is_disabled("Zoom out")
+}
+
+test "keys leave the map alone while the guide is open" {
+  her = arrive()
+  her.tab.click("How to search")
+  her.tab.press("h")
+  her.tab.press("escape")
+  expect her.message().starts_with("Drag the map")
+  her.tab.press("h")
+  expect her.message().starts_with("There’s a dividing point")
+}
