@@ -1,5 +1,7 @@
 // What the searcher does, where that changes both her search and her view.
 import ../river/point { Point }
+import ../search/logbook { Logbook }
+import ./chimes { Chime }
 import ./game
 import ./viewpoint
 
@@ -9,9 +11,19 @@ pub fn tap(place: Point) {
 }
 
 fn mark(place: Point) {
-  was_finished = game.is_finished
+  before = game.logbook
   game.mark(place)
-  if game.is_finished and not was_finished { visit_boot() }
+  chime = chime_for(before, game.logbook) else return
+  if chime == :boot { visit_boot() }
+  chimes.play(chime)
+}
+
+fn chime_for(before: Logbook, after: Logbook) -> Chime? {
+  if after.misses > before.misses { return :plop }
+  if after.entries == before.entries { return none }
+  if after.has_finished(game.river) { return :boot }
+  closes_eddy = game.river.eddies.any(it => after.has_charted(it) and not before.has_charted(it))
+  if closes_eddy { :eddy } else { :find }
 }
 
 pub fn ask_for_hint() {

@@ -42,3 +42,11 @@ test "a reach's tally takes the glass to that reach" {
   her.click_pixel(middle)
   expect her.tab.texts(css(".reaches b")) == ["6 to find", "4 to find", "4 to find"]
 }
+
+test "sound that's turned off stays off" {
+  her = arrive()
+  expect her.tab.attribute("Sound", "aria-pressed") == "true"
+  her.tab.click("Sound")
+  her.tab.reload()
+  expect her.tab.attribute("Sound", "aria-pressed") == "false"
+}

@@ -1,6 +1,7 @@
 // The buttons in the corner of the map.
 import icons { Icon }
 import widgets/tooltips
+import ./chimes
 import ./chooser { Chooser }
 import ./game
 import ./guide { Guide }
@@ -24,6 +25,9 @@ pub view Toolbar() {
       on.click={@is_reading = true}
     >
       <Icon name={icons.circle_question_mark}/>
+    </button>
+    <button class="icon" aria-label="Sound" aria-pressed={chimes.is_on} data-tip="Sound" on.click={chimes.toggle()}>
+      <Icon name={if chimes.is_on { icons.volume_2 } else { icons.volume_x }}/>
     </button>
   </div>
   <tooltips.Tooltips/>
