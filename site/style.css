@@ -26,6 +26,8 @@ main {
   main { grid-template: 68% minmax(0, 1fr) / minmax(0, 1fr) }
 }
 
+dialog { border: 1px solid var(--ink); background: var(--page); color: var(--ink) }
+
 .tools { position: absolute; bottom: 0.5rem; left: 0.5rem; display: flex; gap: 0.25rem }
 
 /* This covers the zoom buttons too, which come from extra/zoomable. */

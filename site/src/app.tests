@@ -100,3 +100,17 @@ test "the last mark, and no earlier one, shows which eddy holds the boot" {
   wait(3s)
   expect her.color_of("#land", her.center).g < 120
 }
+
+test "the page fits a phone, and its buttons don't overlap" {
+  her = arrive()
+  (width, height) = each((360, 700), (740, 360))
+  her.tab.resize(width, height)
+  wait(500ms)
+  expect not her.tab.overflows_horizontally(css("html, .notebook"))
+  expect not her.tab.bounding_box("Sound").overlaps(her.tab.bounding_box("Zoom in"))
+
+  // The glass is still over the same water.
+  box = her.tab.bounding_box("The river")
+  her.click_pixel(Point(box.width, box.height) / 2.0 + first_whirl - her.center)
+  expect her.tallies() == ["1 of 4", "0 of 11"]
+}

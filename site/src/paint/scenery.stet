@@ -117,7 +117,9 @@ fn tree(edit rng: Rng, at: Point) -> Tree {
     radius,
     crown: foliage(edit rng, at, radius),
     sunlit: foliage(edit rng, at - radius * 0.17, radius * 0.6),
-    hue: between(edit rng, 70.0, 135.0),
+
+    // A canvas is slow to read a color that it hasn't seen before, so there are only a few.
+    hue: F64(rng.between(7, 13)) * 10.0,
   }
 }
 

@@ -72,10 +72,13 @@ fn Foam.fill_new_water(edit self, current: Current, camera: Camera) {
   @last_view = camera
 }
 
-// Steps through Roberts' R2 sequence. Random places would leave gaps that look like still water.
+// Steps through Roberts' R2 sequence, since random places would leave gaps that look like still
+// water. Without the jitter, the sequence keeps pace with the current, and the foam forms clumps.
 fn Foam.next_place(edit self, camera: Camera) -> Point {
-  @births += 1
-  steps = Point(0.7548776662466927, 0.5698402909980532) * F64(@births)
+  @births = (@births + 1) % 1_000_000
+  count = F64(@births)
+  jitter = Point.toward(count * count) * 0.03
+  steps = Point(0.7548776662466927, 0.5698402909980532) * count + jitter
   offset = Point(steps.x.floor_mod(1.0), steps.y.floor_mod(1.0)) * 2.0 - 1.0
   camera.center + offset * (camera.glass_radius() + margin)
 }

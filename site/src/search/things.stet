@@ -16,6 +16,22 @@ pub table Thing | label: Str        | color: Literal {
   letter        | "a love letter"   | "#fbe3dc"
 }
 
+// What's said of a thing that has no clue to give.
+pub table excuse(thing: Thing) -> Str {
+  :boot     => "It has nothing to add."
+  :duck     => "It only squeaks."
+  :hat      => "It was looking the other way."
+  :bottle   => "The ink of its message has run."
+  :ball     => "It’s still waiting for the dog."
+  :mitten   => "It asks if you’ve seen the other one."
+  :boat     => "Its crew is too dizzy to speak."
+  :umbrella => "It won’t open up."
+  :teacup   => "Its leaves are hard to read."
+  :apple    => "It just bobs."
+  :kite     => "It had a better view once."
+  :letter   => "It can think of only one thing."
+}
+
 pub table outline(thing: Thing) -> Str {
   :boot     => "M-10-15H3V1Q4 4 10 5Q15 6 15 11V14H0L-3 12V14H-11V6Q-9 0-10-15Z"
   :duck     => "M-14-1Q-8 3-1 0A7 7 0 1 1 10-8L15-6L10-3Q8-1 9 1Q14 12 0 12Q-13 12-14-1Z"

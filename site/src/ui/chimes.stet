@@ -4,10 +4,10 @@ import storage
 
 // Notes are in semitones above the G over middle C.
 pub table Chime | notes: [Int] {
-  plop | [-12]
-  find | [7, 12]
-  eddy | [0, 7, 12, 16]
-  boot | [0, 4, 7, 12, 7, 12, 16, 19, 24]
+  plop          | [-12]
+  find          | [7, 12]
+  eddy          | [0, 7, 12, 16]
+  boot          | [0, 4, 7, 12, 7, 12, 16, 19, 24]
 }
 
 live setting = storage.slot("sound", true)

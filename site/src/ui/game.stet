@@ -40,7 +40,7 @@ pub fn mark(place: Point) {
   outcome = @logbook.judge(@river, place)
   book = @title
   @shelf.change(it => it.get_or_insert(book, Logbook()).record(outcome))
-  @message = words.about_mark(@river, @mystery, @logbook, outcome)
+  @message = words.about_mark(@river, @mystery, @logbook, outcome, place)
 
   // A miss drops a leaf, which shows where that water goes.
   if outcome == :running_water and speck_at(@river.current, place) is some(leaf) {

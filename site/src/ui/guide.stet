@@ -23,7 +23,7 @@ pub view Guide(on.close) {
         </span>
       </p>
       <p>
-        "Mark a whirl and the dividing points on its rim, and something lost comes up with a clue. The boot lies deepest, and rises when the map is finished."
+        "Mark a whirl and the dividing points on its rim, and something lost comes up, often with a clue. The boot lies deepest, and rises when the map is finished."
       </p>
       <details>
         <summary>"Keys"</summary>

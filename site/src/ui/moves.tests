@@ -9,7 +9,7 @@ test "a hint rings the nearest unmarked point, and a second one closes in on it"
   expect her.message() == "There’s a dividing point inside the ring, in open water."
   wait(2s)
   her.click_pixel(middle)
-  expect her.tallies() == ["0 of 4", "0 of 11"]
+  expect her.tallies() == ["0 of 4", "0 of 11"] and her.message().starts_with("Close, but")
   her.tab.click("Hint")
   wait(2s)
   her.center = first_divide

@@ -9,7 +9,16 @@
   z-index: 1;
 }
 
-h1 { margin: 0; font-size: 1.7rem; font-style: italic; font-weight: 500 }
+h1 {
+  display: flex;
+  justify-content: space-between;
+  margin: 0;
+  font-size: 1.7rem;
+  font-style: italic;
+  font-weight: 500;
+  letter-spacing: 0;
+}
+h1 .thing { display: block; rotate: 14deg }
 .story { margin: 0.4rem 0 0; line-height: 1.4; color: var(--faded-ink) }
 
 .reaches { display: grid; grid-template-columns: repeat(3, 1fr); gap: 3px; margin-top: 0.8rem }

@@ -11,7 +11,7 @@ import ./words
 pub view Notebook() {
   <aside class="notebook" aria-label="Notebook">
     <header>
-      <h1>"Where Lost Boots Go"</h1>
+      <h1>"Where Lost Boots Go"<span aria-hidden="true"><Picture thing={:boot}/></span></h1>
       if game.is_finished {
         <Ending/>
       } else {
@@ -30,7 +30,7 @@ pub view Notebook() {
     <Chapter
       kind={:divide}
       title="Dividing points"
-      advice="Foam slows, and parts two ways. Look at the edge of each eddy, and at both ends of each pier and boulder."
+      advice="Foam slows, and parts two ways. Look on the rim of each eddy. Every pier and boulder has at least two."
     >
       for position, id in game.logbook.entries_of(game.river, :divide) key id {
         <li>

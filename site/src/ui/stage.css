@@ -20,3 +20,7 @@ canvas:focus-visible { outline-offset: -3px }
   text-wrap: balance;
   pointer-events: none;
 }
+
+@media (max-width: 820px), (max-height: 520px) {
+  .message { top: 0.4rem; padding: 0.3rem 0.6rem; font-size: 0.88rem }
+}

@@ -26,7 +26,13 @@ pub view Toolbar() {
     >
       <Icon name={icons.circle_question_mark}/>
     </button>
-    <button class="icon" aria-label="Sound" aria-pressed={chimes.is_on} data-tip="Sound" on.click={chimes.toggle()}>
+    <button
+      class="icon"
+      aria-label="Sound"
+      aria-pressed={chimes.is_on}
+      data-tip="Sound"
+      on.click={chimes.toggle()}
+    >
       <Icon name={if chimes.is_on { icons.volume_2 } else { icons.volume_x }}/>
     </button>
   </div>

@@ -33,10 +33,14 @@ pub fn drag(motion: Motion) {
 // Keys and buttons move the goal, so that quick presses add up.
 pub fn nudge(motion: Motion) {
   var next = Camera { ..@goal else @camera, size: @camera.size }
-  next.follow(motion, game.river.current.length)
+  length = game.river.current.length
+  next.follow(motion, length)
 
-  // A scale of 0 asks for the whole map.
-  if motion.scale == 0.0 { next.center = Point(game.river.current.length / 2.0, 0.0) }
+  // Zooming all the way out shows the whole map.
+  if motion.scale < 1.0 and next.scale == next.farthest_scale(length) {
+    next.center = Point(length / 2.0, 0.0)
+  }
+
   @goal = next
 }
 

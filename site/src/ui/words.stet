@@ -1,19 +1,35 @@
 // What the page says about the things that are found.
-import ../river/river { River }
+import ../river/point { Point }
+import ../river/river { River, mark_reach }
+import ../search/hint
 import ../search/logbook { Logbook, Outcome }
 import ../search/mystery { Haunt, Mystery }
+import ../search/things { excuse }
 
-pub const welcome = "Drag the map under the glass. Mark where the foam stands still: the eye of a whirl, or where a stream divides."
+pub const welcome = "Drag the map under the glass. Click where the foam stands still: the eye of a whirl, or where a stream divides."
 
 // The logbook already has the mark.
-pub fn about_mark(river: River, mystery: Mystery, logbook: Logbook, outcome: Outcome) -> Text {
+pub fn about_mark(
+  river: River,
+  mystery: Mystery,
+  logbook: Logbook,
+  outcome: Outcome,
+  place: Point,
+) -> Text {
   match outcome {
     :found(_) if logbook.has_finished(river) => ending(mystery)
     :found(id) => about_find(river, mystery, logbook, id)
     :found_before(_) => "That one is already in your notebook."
+    :running_water if is_near_miss(river, logbook, place) =>
+      "Close, but the water still moves there. Watch the leaf."
     :running_water => "The water runs on there. Watch where it takes the leaf."
     :dry_land => "That’s dry land. Still points lie in the water, or right at its edge."
   }
+}
+
+fn is_near_miss(river: River, logbook: Logbook, place: Point) -> Bool {
+  nearest = hint.nearest_to(place, river, logbook) else return false
+  river.points[nearest.id].at.distance_to(place) < 2.0 * mark_reach
 }
 
 fn about_find(river: River, mystery: Mystery, logbook: Logbook, id: Int) -> Text {
@@ -45,7 +61,7 @@ pub fn ending(mystery: Mystery) -> Text {
 }
 
 pub fn testimony(haunt: Haunt) -> Text {
-  clue = haunt.clue else return "It has seen nothing."
+  clue = haunt.clue else return excuse(haunt.thing)
   "“{clue.denial}”"
 }
 
