@@ -114,3 +114,8 @@ test "the page fits a phone, and its buttons don't overlap" {
   her.click_pixel(Point(box.width, box.height) / 2.0 + first_whirl - her.center)
   expect her.tallies() == ["1 of 4", "0 of 11"]
 }
+
+test "random use never breaks the page" {
+  set_time_limit(240s)
+  arrive().tab.run_random_steps(25)
+}

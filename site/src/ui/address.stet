@@ -17,11 +17,12 @@ fn named_river() -> Choice? {
 }
 
 task remember {
-  restart on @choice
+  restart on router.url
 
   _ = Storage.set(:local, last_river_key, json.encode(@choice))
+  if named_river() is none { router.replace(link_to(@choice)) }
 }
 
-pub fn go_to(next: Choice) {
-  router.push("?river={next.number}&length={next.length.name}")
-}
+pub fn go_to(next: Choice) { router.push(link_to(next)) }
+
+fn link_to(next: Choice) -> Href { "?river={next.number}&length={next.length.name}" }

@@ -28,13 +28,13 @@ test "a number that names no river can't be set out for" {
   }
 
   her.tab.click("Stay here")
-  expect her.tab.address() == "/"
+  expect her.tab.address() == "/?river=1&length=short"
 }
 
 test "an address that names no river opens the last one" {
   her = arrive(address: "/?river=7&length=medium")
   for path in ["/", "/?river=-3", "/?river=boot&length=long"] {
     her.tab.visit(path)
-    expect her.tallies()[0] == "0 of 7"
+    expect her.tallies()[0] == "0 of 7" and her.tab.address() == "/?river=7&length=medium"
   }
 }

@@ -36,6 +36,12 @@ pub fn begin() {
   @message = if @is_finished { words.ending(@mystery) } else { words.welcome }
 }
 
+pub fn start_again() {
+  book = @title
+  @shelf.change(it => it[book] = Logbook())
+  begin()
+}
+
 pub fn mark(place: Point) {
   outcome = @logbook.judge(@river, place)
   book = @title

@@ -50,3 +50,15 @@ test "a finished map is still finished when she comes back" {
   expect her.message().starts_with("The map is finished.") and her.tab.is_disabled("Hint")
   expect her.tab.texts(css(".ending p")) == ["Found in The Slow Waltz after 3 misses and 1 hint"]
 }
+
+test "starting again rubs out the marks, but only if she's sure" {
+  her = arrive()
+  her.click(first_whirl)
+  her.tab.click("Start again")
+  her.tab.click("Cancel")
+  expect her.tallies() == ["1 of 4", "0 of 11"]
+  her.tab.click("Start again")
+  her.tab.click("Rub them out")
+  her.tab.reload()
+  expect her.tallies() == ["0 of 4", "0 of 11"]
+}

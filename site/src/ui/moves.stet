@@ -1,4 +1,5 @@
 // What the searcher does, where that changes both her search and her view.
+import widgets/dialog
 import ../river/point { Point }
 import ../search/logbook { Logbook }
 import ./chimes { Chime }
@@ -29,6 +30,20 @@ fn chime_for(before: Logbook, after: Logbook) -> Chime? {
 pub fn ask_for_hint() {
   game.ask_for_hint(viewpoint.camera.center)
   if game.hint is some(hint) { viewpoint.look_at(hint.center(game.river)) }
+}
+
+pub action start_again() {
+  skip if running
+
+  is_sure = await dialog.confirm(
+    "Start this river again?",
+    detail: "Its marks and borders will be rubbed out.",
+    accept: "Rub them out",
+    is_destructive: true,
+  )
+  if not is_sure { return }
+  game.start_again()
+  viewpoint.begin()
 }
 
 pub fn visit_reach(index: Int) {

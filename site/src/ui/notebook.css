@@ -108,3 +108,5 @@ li { margin: 0 }
 .sketch .pool { fill: #14505f }
 .sketch .eye { fill: #fbd66e }
 .sketch path { fill: none; stroke: #bfe6e2; stroke-width: 1.2; stroke-linecap: round }
+
+footer { display: flex; justify-content: space-between; margin-top: auto; color: var(--faded-ink) }

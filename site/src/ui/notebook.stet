@@ -41,6 +41,12 @@ pub view Notebook() {
         </li>
       }
     </Chapter>
+    <footer>
+      <span>"River {game.river.choice.number} · {game.river.choice.length.label}"</span>
+      if not game.logbook.entries.is_empty() {
+        <button class="link" on.click={moves.start_again()}>"Start again"</button>
+      }
+    </footer>
   </aside>
 }
 
