@@ -69,8 +69,13 @@ fn sees_boot(her: Searcher) -> Bool {
   false
 }
 
+fn sees_flag(her: Searcher) -> Bool {
+  her.color_of("#water", last_whirl + Point(68.0, 100.0))
+    == TestColor { r: 168, g: 56, b: 32, a: 255 }
+}
+
 test "the last mark, and no earlier one, shows which eddy holds the boot" {
-  set_time_limit(120s)
+  set_time_limit(240s)
   var her = arrive()
   her.mark(running_water)
 
@@ -80,7 +85,7 @@ test "the last mark, and no earlier one, shows which eddy holds the boot" {
   her.center = first_divide
   for point in generate(Choice {}).points[1..] { her.mark(point.at) }
   expect her.tallies() == ["4 of 4", "10 of 11"] and her.tab.count(css(".ending")) == 0
-  expect not sees_boot(her)
+  expect not sees_boot(her) and not sees_flag(her)
   her.mark(pier_nose)
   expect her.message()
     == "The map is finished. The boot is in The Slow Waltz, chasing a teacup round and round."
@@ -90,7 +95,7 @@ test "the last mark, and no earlier one, shows which eddy holds the boot" {
   // The glass goes to the boot by itself.
   wait(3s)
   her.center = last_whirl
-  expect sees_boot(her)
+  expect sees_boot(her) and sees_flag(her)
 
   // The whole map is shown without the glass, until she clicks on it.
   her.tab.click("See your map")

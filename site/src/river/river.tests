@@ -6,6 +6,12 @@ test "the same choice gives the same river, and another gives another" {
   expect generate(Choice { number: 7 }).points != generate(Choice { number: 8 }).points
 }
 
+// Logbooks save a point as its position in the list, so a new generator would spoil them.
+test "the first river is as it was when people saved their marks" {
+  expect generate(Choice {}).points.map(point => point.at.x.round().to_int_clamped())
+    == [257, 259, 403, 420, 574, 582, 886, 923, 1037, 1210, 1397, 1417, 1516, 1617, 1651]
+}
+
 test "the first rivers keep the rules" {
   set_time_limit(120s)
   expect_rules(generate(Choice { number: each(1..=30), length: each(:short, :medium, :long) }))
@@ -22,6 +28,11 @@ fn expect_rules(river: River) {
   expect_true_kinds(river)
   expect_true_borders(river)
   expect_closed_eddies(river)
+
+  // The notebook promises this.
+  for index in 0..river.current.rocks.size {
+    expect river.points.count(point => point.shore == :rock(index)) >= 2
+  }
 }
 
 fn expect_sealed_shores(current: Current) {

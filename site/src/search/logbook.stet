@@ -63,6 +63,15 @@ pub fn Logbook.has(self, id: Int) -> Bool { @entries.has(id) }
 
 // In the order that they were marked. A saved id that the river doesn't have is left out.
 pub fn Logbook.entries_of(self, river: River, kind: Kind) -> List<Int> {
+  // The notebook lists each marked point under its own kind, and never twice.
+  claim every id, point in river.points {
+    result.has(id) == (@entries.has(id) and point.kind == kind)
+  }
+
+  claim every later in 0..result.size {
+    every earlier in 0..later { result[earlier] != result[later] }
+  }
+
   @entries.filter(id => river.points.get(id)?.kind == kind)
 }
 
