@@ -91,6 +91,12 @@ test "the last mark, and no earlier one, shows which eddy holds the boot" {
     == "The map is finished. The boot is in The Slow Waltz, chasing a teacup round and round."
   expect her.tab.texts(css(".ending p")) == ["Found in The Slow Waltz after 1 miss and 2 hints"]
   expect her.tab.texts(css(".ruled-out b")) == ["Widow’s Wheel", "Otter’s Ladle", "The Dawdle"]
+  expect her.tab.texts(css(".chapter-divide li"))[5..9] == [
+    "6 where the stream leaves the north bank",
+    "7 where the stream strikes the north bank",
+    "8 where the stream strikes a boulder",
+    "9 where the stream leaves a boulder",
+  ]
 
   // The glass goes to the boot by itself.
   wait(3s)

@@ -1,5 +1,5 @@
 import test_tabs { TestColor, wait }
-import ../searcher { arrive, first_whirl, middle }
+import ../searcher { arrive, first_divide, first_whirl, middle }
 
 with test_tabs
 
@@ -67,4 +67,12 @@ test "a pinch or an interrupted touch marks nothing, and a tap still works after
   expect her.tallies() == ["0 of 4", "0 of 11"]
   her.tab.tap("The river")
   expect her.tallies() == ["1 of 4", "0 of 11"]
+}
+
+test "the wheel zooms about the pointer" {
+  her = arrive()
+  for _ in 0..15 { her.tab.scroll_by("The river", 0.0, -200.0) }
+  expect her.tab.is_disabled("Zoom in")
+  her.click_pixel(middle + (first_divide - her.center) * 3.0)
+  expect her.tallies() == ["0 of 4", "1 of 11"]
 }
