@@ -6,12 +6,6 @@ test "the same choice gives the same river, and another gives another" {
   expect generate(Choice { number: 7 }).points != generate(Choice { number: 8 }).points
 }
 
-// Logbooks save a point as its position in the list, so a new generator would spoil them.
-test "the first river is as it was when people saved their marks" {
-  expect generate(Choice {}).points.map(point => point.at.x.round().to_int_clamped())
-    == [257, 259, 403, 420, 574, 582, 886, 923, 1037, 1210, 1397, 1417, 1516, 1617, 1651]
-}
-
 test "the first rivers keep the rules" {
   set_time_limit(120s)
   expect_rules(generate(Choice { number: each(1..=30), length: each(:short, :medium, :long) }))

@@ -1,4 +1,5 @@
 import test_tabs { css, wait }
+import ../river/point { Point }
 import ../searcher { Searcher, arrive, first_divide, first_whirl, pier_nose }
 
 with test_tabs
@@ -19,6 +20,18 @@ test "marks outlast a reload, and aren't entered again after it" {
   expect her.tallies() == ["1 of 4", "0 of 11"]
   her.click(first_whirl)
   expect her.tallies() == ["1 of 4", "0 of 11"]
+}
+
+// The browser has its own sines and cosines, so its rivers are pinned too.
+test "a mark that was saved at the far end of a longer river is still at the same place" {
+  (length, id, place) =
+    each(("medium", 23, Point(2456.0, -162.0)), ("long", 36, Point(4158.0, 195.0)))
+  var her = arrive(address: "/?river=1&length={length}")
+  her.tab.store(:local, "logbooks", "\{\"1-{length}\":\{\"entries\":[{id}]}}")
+  her.tab.reload()
+  wait(500ms)
+  her.mark(place)
+  expect her.message() == "That one is already in your notebook."
 }
 
 test "two tabs share one notebook" {
