@@ -17,6 +17,9 @@ pub fn Point.length(self) -> F64 { @dot(self).sqrt() }
 
 pub fn Point.distance_to(self, other: Point) -> F64 { (other - self).length() }
 
+// Whether it's no farther than this from the origin, along each axis.
+pub fn Point.is_within(self, limit: F64) -> Bool { @x.abs() <= limit and @y.abs() <= limit }
+
 // A quarter turn clockwise.
 pub fn Point.turned(self) -> Point { Point(-@y, @x) }
 
