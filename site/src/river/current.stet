@@ -79,6 +79,17 @@ pub fn Current.is_water(self, point: Point) -> Bool {
   @is_between_banks(point) and not @rocks.any(rock => rock.shape.contains(point))
 }
 
+// Whether the straight line between two points touches no rock.
+pub fn Current.is_clear(self, from: Point, to: Point) -> Bool {
+  not @rocks.any(rock => rock.shape.blocks(from, to))
+}
+
+// Every point of the path is in the water, and no rock lies between one and the next.
+pub spec fn Current.floats(self, path: [Point]) -> Bool {
+  (every point in path { @is_water(point) })
+    and every i in 1..path.size { @is_clear(path[i - 1], path[i]) }
+}
+
 // The point at `x` that's this share of the way from the north bank to the south.
 pub fn Current.across(self, x: F64, share: F64) -> Point {
   Point(x, @north.y(x) + (@south.y(x) - @north.y(x)) * share)

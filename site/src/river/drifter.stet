@@ -32,10 +32,11 @@ pub fn Drifter.step(edit self, current: Current, seconds: F64 = longest_step) {
   claim if current.is_water(old @at) { current.is_water(@at) }
   claim identical(@at, old @at)
     or every rock in current.rocks { not rock.shape.blocks(old @at, @at) }
+  claim if current.is_water(old @at) { current.is_clear(old @at, @at) }
 
   for share in [1.0, 0.5, 0.2, 0.05, 0.01] {
     to = @destination(current, seconds * share)
-    if current.is_water(to) and not current.rocks.any(rock => rock.shape.blocks(@at, to)) {
+    if current.is_water(to) and current.is_clear(@at, to) {
       @at = to
       return
     }

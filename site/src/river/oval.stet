@@ -27,9 +27,9 @@ pub fn Oval.contains(self, point: Point) -> Bool {
 
 // Whether any part of the straight line between two points is in the oval.
 pub fn Oval.blocks(self, from: Point, to: Point) -> Bool {
-  if @contains(from) or @contains(to) { return true }
-  start = @squeezed(from)
-  line = @squeezed(to) - start
+  (start, end) = (@squeezed(from), @squeezed(to))
+  if start.dot(start) <= 1.0 or end.dot(end) <= 1.0 { return true }
+  line = end - start
   passes_center = 0.0 < -start.dot(line) < line.dot(line)
   passes_center and start.cross(line) * start.cross(line) <= line.dot(line)
 }

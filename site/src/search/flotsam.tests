@@ -22,3 +22,16 @@ test "each thing keeps moving in its own eddy, clear of rocks and of the boot" {
     expect flotsam.boot.at.distance_to(flotsam.things[hiding_place].at) > 30.0
   }
 }
+
+test "the things and the boot move just as the water under them does" (choice: Choice) {
+  made = generate(choice)
+  var flotsam = Flotsam(made, choice.number % made.eddies.size)
+  for _ in 0..300 {
+    before = flotsam.things + [flotsam.boot]
+    flotsam.advance(made.current, 0.02)
+    for i, thing in flotsam.things + [flotsam.boot] {
+      water = made.current.velocity((before[i].at + thing.at) / 2.0)
+      expect ((thing.at - before[i].at) / 0.02).distance_to(water) < 0.01 * water.length()
+    }
+  }
+}

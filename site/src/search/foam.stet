@@ -19,25 +19,61 @@ pub const margin = 60.0
 // A drifter, and where it has lately been. The oldest place is first.
 pub data Speck { body: Drifter, tail: List<Point>, age: F64 }
 
+// The speck is in the water, and so is its tail, which passes through no rock on the way to it.
+pub spec fn Speck.is_afloat(self, current: Current) -> Bool {
+  @tail.size > 0
+    and current.floats(@tail)
+    and current.is_water(@body.at)
+    and current.is_clear(@tail[@tail.size - 1], @body.at)
+}
+
 // Returns none if there's no water there.
 pub fn speck_at(current: Current, place: Point, age: F64 = 0.0) -> Speck? {
+  claim (result is not none) == current.is_water(place)
+  claim if result is some(speck) { speck.is_afloat(current) }
+
   Speck { body: try drop(current, place), tail: [place], age }
 }
 
 pub fn Speck.drift(edit self, current: Current, seconds: F64, longest_tail: Int) {
+  require longest_tail > 0
+  claim if (old self).is_afloat(current) { @is_afloat(current) }
+
   @age += seconds
   var remaining = seconds
   while remaining > 0.0 {
+    invariant if (old self).is_afloat(current) { @is_afloat(current) }
+
     stride = min(remaining, longest_step)
+    before = @body.at
     @body.step(current, seconds: stride)
     remaining -= stride
 
+    // A tail skips most steps, but not one that it needs to get round a rock.
+    if not current.is_clear(@tail[@tail.size - 1], @body.at) {
+      extend_tail(edit @tail, before, longest_tail)
+    }
+
     // A tail is measured in distance and not in time, so that slow water can be read too.
     if @tail[@tail.size - 1].distance_to(@body.at) > 2.9 {
-      @tail.push(@body.at)
-      if @tail.size > longest_tail { _ = @tail.remove(0) }
+      extend_tail(edit @tail, @body.at, longest_tail)
     }
   }
+}
+
+fn extend_tail(edit tail: List<Point>, place: Point, longest: Int) {
+  require longest > 0, tail.size > 0
+  claim tail.size > 0 and identical(tail[tail.size - 1], place)
+  claim every current: Current {
+    if current.floats(old tail)
+        and current.is_water(place)
+        and current.is_clear(old tail[tail.size - 1], place) {
+      current.floats(tail)
+    }
+  }
+
+  tail.push(place)
+  if tail.size > longest { _ = tail.remove(0) }
 }
 
 // From 0 to 1. A speck fades in and out.
@@ -45,10 +81,19 @@ pub fn Speck.brightness(self) -> F64 { min(@age * 3.0, (lifetime - @age) * 1.2).
 
 pub type Foam { pub readonly specks: List<Speck> = [], births: Int = 0, last_view: Camera? = none }
 
-pub fn Foam.new() -> Foam { Foam {} }
+pub fn Foam.new() -> Foam {
+  claim result.specks.is_empty()
+
+  Foam {}
+}
+
+pub spec fn Foam.is_afloat(self, current: Current) -> Bool {
+  every speck in @specks { speck.is_afloat(current) }
+}
 
 pub fn Foam.advance(edit self, current: Current, camera: Camera, seconds: F64) {
   claim every speck in @specks { camera.has_in_glass(speck.body.at, margin: margin) }
+  claim if (old self).is_afloat(current) { @is_afloat(current) }
 
   for edit speck in @specks { speck.drift(current, seconds, tail_size) }
   if @last_view != camera { @fill_new_water(current, camera) }
@@ -61,6 +106,8 @@ pub fn Foam.advance(edit self, current: Current, camera: Camera, seconds: F64) {
 
 // Water that has just come into view gets its foam at once, as if that had been there all along.
 fn Foam.fill_new_water(edit self, current: Current, camera: Camera) {
+  claim if (old self).is_afloat(current) { @is_afloat(current) }
+
   for i in 0..population {
     place = @next_place(camera)
     if not camera.has_in_glass(place, margin: margin) { continue }
