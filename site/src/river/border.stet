@@ -14,8 +14,28 @@ const most_steps = 20_000
 // The line begins at the dividing point. If it's outgoing, the water runs that way too.
 pub data Border { line: Line, is_outgoing: Bool }
 
+// All of the border is in the water and clear of rocks, but for the joins to the still points at
+// its ends, which may lie on a rock. The last piece is let off only if it's such a join, and is
+// short.
+pub spec fn Border.is_afloat(self, current: Current, points: [StillPoint]) -> Bool {
+  path = @line.points
+  path.size >= 2
+    and (current.floats(path[1..])
+      or (path.size >= 3 and current.floats(path[1..path.size - 1]) and any end in points {
+        identical(end.at, path[path.size - 1]) and end.at.distance_to(path[path.size - 2]) < 1.5
+      }))
+}
+
+pub spec fn Border.runs_from(self, source: Point) -> Bool {
+  @line.points.size > 0 and identical(@line.points[0], source)
+}
+
 // Traces each border until it leaves the map, or reaches one of `points`.
 pub fn trace_all(current: Current, source: Point, points: [StillPoint]) -> List<Border> {
+  claim every border in result {
+    border.runs_from(source) and border.is_afloat(current, points)
+  }
+
   branch_angles(current, source).filter_map(angle => {
     start = source + Point.toward(angle) * start_radius
 
@@ -51,6 +71,10 @@ fn is_uphill(current: Current, source: Point, angle: F64) -> Bool {
 }
 
 fn trace(current: Current, source: Point, start: Point, points: [StillPoint]) -> Border? {
+  claim if result is some(border) {
+    border.runs_from(source) and border.is_afloat(current, points)
+  }
+
   var pen = try drifter.drop(current, start)
   level = current.level(source).value
   ends = points.filter(point => current.level(point.at).value.is_near(level, 1e-3))
@@ -58,6 +82,9 @@ fn trace(current: Current, source: Point, start: Point, points: [StillPoint]) ->
   seconds = if is_outgoing { drifter.longest_step } else { -drifter.longest_step }
   var line = Line { points: [source, start] }
   for _ in 0..most_steps {
+    invariant line.points.size >= 2 and identical(line.points[0], source)
+    invariant current.floats(line.points[1..]) and line.ends_at(pen.at)
+
     pen.step(current, seconds: seconds)
     line.points.push(pen.at)
     if pen.at.x < 0.0 or pen.at.x > current.length { break }

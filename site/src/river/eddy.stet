@@ -44,10 +44,14 @@ fn gaps_around(current: Current, at: Point) -> List<Point> {
 
 // The path of a drifter that's dropped at `start`, if it comes round to there again.
 pub fn circuit_from(current: Current, start: Point) -> Line? {
+  claim if result is some(line) { current.floats(line.points) }
+
   var pen = try drifter.drop(current, start)
   var line = Line { points: [start] }
   var has_left = false
   for _ in 0..4000 {
+    invariant current.floats(line.points) and line.ends_at(pen.at)
+
     before = pen.at
     pen.step(current)
     line.points.push(pen.at)

@@ -4,6 +4,10 @@ import ./point { Point }
 // Every step is kept, since a line that skipped some could cut the corner of a rock.
 pub data Line { points: List<Point> }
 
+pub spec fn Line.ends_at(self, point: Point) -> Bool {
+  @points.size > 0 and identical(@points[@points.size - 1], point)
+}
+
 // Whether the point is inside the line, once its ends are joined.
 pub fn Line.encloses(self, point: Point) -> Bool {
   var previous = @points.last() else return false

@@ -1,4 +1,5 @@
 import ./drifter
+import ./oval { Oval }
 import ./point { Point }
 
 test "the same choice gives the same river, and another gives another" {
@@ -18,6 +19,9 @@ test "a border that hugs a rock doesn't cut its corner" {
 }
 
 fn expect_rules(river: River) {
+  // The proof of `Oval.blocks` is for rocks and rivers of this size.
+  expect river.current.rocks.all(rock => rock.shape.is_rock_sized())
+    and river.current.length < 4900.0
   expect_sealed_shores(river.current)
   expect_true_kinds(river)
   expect_true_borders(river)
@@ -73,12 +77,31 @@ fn expect_follows_current(current: Current, traced: Border) {
     stride = if traced.is_outgoing { line[i] - line[i - 1] } else { line[i - 1] - line[i] }
     velocity = current.velocity(middle)
     expect current.is_water(middle)
+    expect_off_land(current, line[i - 1], line[i])
     expect stride.dot(velocity) > 0.99 * stride.length() * velocity.length()
+  }
+}
+
+// A still point is on its shore only to within rounding, so the land is shrunk by a hair. The
+// proofs leave out the joins at a line's ends, and any bank that lies between two steps.
+fn expect_off_land(current: Current, from: Point, to: Point) {
+  for rock in current.rocks {
+    shape = rock.shape
+    expect not Oval { ..shape, along: shape.along - 1e-3, across: shape.across - 1e-3 }.blocks(
+      from, to,
+    )
+  }
+
+  for share in [0.0, 0.25, 0.75, 1.0] {
+    at = from + (to - from) * share
+    expect current.north.y(at.x) - 1e-3 < at.y < current.south.y(at.x) + 1e-3
   }
 }
 
 fn expect_closed_eddies(river: River) {
   for found in river.eddies {
+    rim = found.rim.points
+    expect_off_land(river.current, rim[rim.size - 1], rim[0])
     start = found.center + found.shortest_radius() * 0.8
     var leaf = drifter.drop(river.current, start) else panic("an eddy is dry")
     var swept = 0.0
