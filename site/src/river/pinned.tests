@@ -4,8 +4,9 @@ import crc
 import ./river { Choice, Length, generate }
 
 fn listing(choice: Choice) -> Text {
-  points = generate(choice).points
-  points.map(it => "{it.kind.name} {it.at.x.round()} {it.at.y.round()}").join(", ")
+  made = generate(choice)
+  expect not made.is_redrawn
+  made.points.map(it => "{it.kind.name} {it.at.x.round()} {it.at.y.round()}").join(", ")
 }
 
 test "the first river has the points that it had when people saved their marks" {

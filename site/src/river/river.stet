@@ -3,6 +3,7 @@ import json { Json }
 import math { tau }
 import random
 import ./border { Border }
+import ./census
 import ./current { Current, rock_influence }
 import ./eddy { Eddy }
 import ./layout { Feature }
@@ -35,16 +36,21 @@ pub data Choice { number: RiverNumber = 1, length: Length = :short }
 pub Choice is Json
 
 // `borders[i]` has the borders that run from `points[i]`, which for a whirl is none.
+//
+// A few rivers had still points that were overlooked until there was a census. Those are
+// `is_redrawn`, since the same choice now gives a different river.
 pub data River {
   choice: Choice,
   current: Current,
   points: List<StillPoint>,
   borders: List<List<Border>>,
   eddies: List<Eddy>,
+  is_redrawn: Bool,
 }
 
 pub fn generate(choice: Choice) -> River {
   var rng = random.stream(choice.number, Int(choice.length))
+  var is_redrawn = false
   loop {
     current = layout.propose(edit rng, features[..choice.length.feature_count])
     if not rocks_have_room(current) { continue }
@@ -54,8 +60,15 @@ pub fn generate(choice: Choice) -> River {
     eddies = eddy.find_all(current, points)
     if eddies.count(is_roomy) != choice.length.eddy_count { continue }
     if has_false_calm(current, points) { continue }
+
+    // This comes last, so that it only marks a layout that would once have been kept.
+    if not census.is_complete(current, points) {
+      is_redrawn = true
+      continue
+    }
+
     borders = points.map(point => border.trace_all(current, point.at, points))
-    return River { choice, current, points, borders, eddies }
+    return River { choice, current, points, borders, eddies, is_redrawn }
   }
 }
 

@@ -1,4 +1,5 @@
 import ./drifter
+import ./mesh
 import ./oval { Oval }
 import ./point { Point }
 
@@ -16,6 +17,37 @@ test "any river keeps the rules" (choice: Choice) { expect_rules(generate(choice
 
 test "a border that hugs a rock doesn't cut its corner" {
   expect_true_borders(generate(Choice { number: 58, length: :long }))
+}
+
+// Each of these once had a pair of still points, close together, that couldn't be marked.
+test "a whirl and a dividing point that cancel each other aren't overlooked" {
+  (number, length) = each(
+    (6580, Length.long),
+    (6771, :long),
+    (9037, :long),
+    (9242, :medium),
+    (11_029, :medium),
+    (18_958, :short),
+  )
+  redrawn = generate(Choice { number, length })
+  expect redrawn.is_redrawn
+  expect_all_found(redrawn)
+}
+
+test "a search of its own finds the same still points on any river" (choice: Choice) {
+  set_time_limit(120s)
+  expect_all_found(generate(choice))
+}
+
+fn expect_all_found(river: River) {
+  places = mesh.places_of_rest(river.current)
+  for point in river.points {
+    expect places.any(place => place.distance_to(point.at) < 3.0)
+  }
+
+  for place in places.filter(it => river.current.is_water(it)) {
+    expect river.points.any(point => place.distance_to(point.at) < 3.0)
+  }
 }
 
 fn expect_rules(river: River) {

@@ -14,7 +14,10 @@ pub live mystery = Mystery(@river)
 
 // Each river has its own logbook, which every tab shares.
 live shelf = storage.slot("logbooks", Map<Text, Logbook>())
-live title = "{address.choice.number}-{address.choice.length.name}"
+
+// Marks that were saved before a river was redrawn would name the wrong points.
+live edition = if @river.is_redrawn { "-redrawn" } else { "" }
+live title = "{address.choice.number}-{address.choice.length.name}{@edition}"
 pub live logbook: Logbook = @shelf.value.get(@title) else Logbook()
 pub live is_finished = @logbook.has_finished(@river)
 

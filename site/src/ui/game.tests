@@ -34,6 +34,16 @@ test "a mark that was saved at the far end of a longer river is still at the sam
   expect her.message() == "That one is already in your notebook."
 }
 
+test "marks from before a river was redrawn aren't taken for marks on the new one" {
+  her = arrive(address: "/?river=18958&length=short")
+  her.tab.store(:local, "logbooks", `{"18958-short":{"entries":[0,1,2]}}`)
+  her.tab.reload()
+  expect her.tab.count(css(".entry")) == 0
+  her.tab.store(:local, "logbooks", `{"18958-short-redrawn":{"entries":[0,1,2]}}`)
+  her.tab.reload()
+  expect her.tab.count(css(".entry")) == 3
+}
+
 test "two tabs share one notebook" {
   (her, him) = (arrive(), arrive())
   her.click(first_divide)
