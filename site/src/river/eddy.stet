@@ -14,13 +14,31 @@ const widest = 600.0
 // dividing points whose borders fence the eddy in.
 pub data Eddy { whirl: Int, center: Point, corners: List<Int>, rim: Line, is_clockwise: Bool }
 
+// The eddy's rim is afloat, and goes round its whirl and no other point. Its corners are dividing
+// points.
+pub spec fn Eddy.fits(self, current: Current, points: [StillPoint]) -> Bool {
+  0 <= @whirl < points.size
+    and points[@whirl].kind == :whirl
+    and identical(@center, points[@whirl].at)
+    and current.floats(@rim.points)
+    and @rim.encloses(@center)
+    and points.count(other => @rim.encloses(other.at)) == 1
+    and every corner in @corners { 0 <= corner < points.size and points[corner].kind == :divide }
+}
+
 // Drops a drifter in each gap between the borders of each dividing point. If it comes back, and has
 // gone round one whirl and nothing else, then it has drawn the rim of that whirl's eddy.
 pub fn find_all(current: Current, points: [StillPoint]) -> List<Eddy> {
+  claim every eddy in result { eddy.fits(current, points) and eddy.corners.size > 0 }
+
   var eddies = Map<Int, Eddy>()
   for corner, point in points {
+    invariant every _, eddy in eddies { eddy.fits(current, points) and eddy.corners.size > 0 }
+
     if point.kind != :divide { continue }
     for start in gaps_around(current, point.at) {
+      invariant every _, eddy in eddies { eddy.fits(current, points) and eddy.corners.size > 0 }
+
       rim = circuit_from(current, start) else continue
       if points.count(other => rim.encloses(other.at)) != 1 { continue }
       whirl = points.find_where(it => it.kind == :whirl and rim.encloses(it.at)) else continue

@@ -7,10 +7,15 @@ import ./census
 import ./current { Current, rock_influence }
 import ./eddy { Eddy }
 import ./layout { Feature }
+import ./point { Point }
 import ./still { StillPoint }
+import ./winding
 
 // A mark counts if it's this near to a still point.
 pub const mark_reach = 26.0
+
+// No still point lies farther north or south than this, so the glass needn't go farther.
+pub const farthest_y = 700.0
 
 // An eddy has at least this much water on every side of its whirl, for lost things to circle in.
 pub const least_eddy_radius = 38.0
@@ -39,26 +44,71 @@ pub Choice is Json
 //
 // A few rivers had still points that were overlooked until there was a census. Those are
 // `is_redrawn`, since the same choice now gives a different river.
-pub data River {
-  choice: Choice,
-  current: Current,
-  points: List<StillPoint>,
-  borders: List<List<Border>>,
-  eddies: List<Eddy>,
-  is_redrawn: Bool,
+pub type River {
+  pub readonly choice: Choice,
+  pub readonly current: Current,
+  pub readonly points: List<StillPoint>,
+  pub readonly borders: List<List<Border>>,
+  pub readonly eddies: List<Eddy>,
+  pub readonly is_redrawn: Bool,
+}
+  // Each point is classed from the flow around it.
+  claim every point in @points { winding.classify(@current, point.at) == point.kind }
+  // The glass can be brought over each point, and the bridge doesn't hide it.
+  claim every point in @points { is_in_sight(@current, point.at) }
+  // Any two points are more than twice a mark's reach apart.
+  claim are_spread_out(@points)
+  // Each point has its own borders, and none of them passes through rock.
+  claim @borders.size == @points.size
+  claim every id, point in @points {
+    every traced in @borders[id] {
+      traced.runs_from(point.at) and traced.is_afloat(@current, @points)
+    }
+  }
+  // Each eddy circles a whirl, and each whirl has just one eddy.
+  claim @eddies.size == @choice.length.eddy_count
+  claim every found in @eddies { found.fits(@current, @points) and found.corners.size > 0 }
+  claim every id, point in @points {
+    if point.kind == :whirl {
+      any found in @eddies { found.whirl == id }
+    }
+  }
+  claim every later in 0..@eddies.size {
+    every earlier in 0..later { @eddies[earlier].whirl != @eddies[later].whirl }
+  }
+
+// The point is on the map, with some water showing between it and the bridge.
+spec fn is_in_sight(current: Current, at: Point) -> Bool {
+  0.0 <= at.x <= current.length
+    and at.y.abs() <= farthest_y
+    and (at.x - layout.bridge_x).abs() > layout.bridge_half_width + 10.0
+}
+
+spec fn are_spread_out(points: [StillPoint]) -> Bool {
+  every later in 0..points.size {
+    every earlier in 0..later {
+      points[earlier].at.distance_to(points[later].at) > 2.0 * mark_reach
+    }
+  }
 }
 
 pub fn generate(choice: Choice) -> River {
+  claim result.choice == choice
+
   var rng = random.stream(choice.number, Int(choice.length))
   var is_redrawn = false
   loop {
     current = layout.propose(edit rng, features[..choice.length.feature_count])
     if not rocks_have_room(current) { continue }
     points = still.find_all(current)
-    if not still.are_balanced(current, points) or not can_all_be_marked(points) { continue }
-    if points.count(point => point.kind == :whirl) != choice.length.eddy_count { continue }
+    if not still.are_balanced(current, points) or not can_all_be_marked(current, points) {
+      continue
+    }
+
+    whirls = whirls_among(points)
+    if whirls.size != choice.length.eddy_count { continue }
     eddies = eddy.find_all(current, points)
-    if eddies.count(is_roomy) != choice.length.eddy_count { continue }
+    if eddies.map(it => it.whirl) != whirls or not eddies.all(is_roomy) { continue }
     if has_false_calm(current, points) { continue }
 
     // This comes last, so that it only marks a layout that would once have been kept.
@@ -84,14 +134,30 @@ fn rocks_have_room(current: Current) -> Bool {
   true
 }
 
-// No point is hidden by the bridge, and no mark is within reach of two.
-fn can_all_be_marked(points: [StillPoint]) -> Bool {
+// No point is off the map or hidden by the bridge, and no mark is within reach of two.
+fn can_all_be_marked(current: Current, points: [StillPoint]) -> Bool {
+  claim if result {
+    are_spread_out(points) and every point in points { is_in_sight(current, point.at) }
+  }
+
   for i, point in points {
+    if not (0.0 <= point.at.x <= current.length and point.at.y.abs() <= farthest_y) { return false }
     if point.at.x.is_near(layout.bridge_x, layout.bridge_half_width + 15.0) { return false }
-    if points[..i].any(other => other.at.distance_to(point.at) <= 2.0 * mark_reach) { return false }
+    if not points[..i].all(other => other.at.distance_to(point.at) > 2.0 * mark_reach) {
+      return false
+    }
   }
 
   true
+}
+
+fn whirls_among(points: [StillPoint]) -> List<Int> {
+  claim every id, point in points { result.has(id) == (point.kind == :whirl) }
+  claim every later in 0..result.size {
+    every earlier in 0..later { result[earlier] != result[later] }
+  }
+
+  List.filled_by(points.size, id => id).filter(id => points[id].kind == :whirl)
 }
 
 fn is_roomy(found: Eddy) -> Bool { found.shortest_radius().length() >= least_eddy_radius }

@@ -1,6 +1,7 @@
 // Where the searcher is looking. Her glass, which shows the moving water, is in the middle.
 import extra/gestures { Motion }
 import ../river/point { Point }
+import ../river/river { farthest_y }
 
 // The map runs from an x of 0 to the river's length, and this far north and south.
 pub const map_half_height = 780.0
@@ -51,7 +52,7 @@ pub fn Camera.follow(edit self, motion: Motion, river_length: F64) {
   held = @point_under(pixel - Point(motion.dx, motion.dy))
   @scale = (@scale * motion.scale).clamp(@farthest_scale(river_length), closest_scale)
   center = @center + held - @point_under(pixel)
-  @center = Point(center.x.clamp(0.0, river_length), center.y.clamp(-700.0, 700.0))
+  @center = Point(center.x.clamp(0.0, river_length), center.y.clamp(-farthest_y, farthest_y))
 }
 
 // Eases toward the goal, and returns true on arriving.
