@@ -23,6 +23,8 @@ pub type Feature = backwater | boulder | lee | swirl | twins
 data Site { feature: Feature, x: F64, side: F64 }
 
 pub fn propose(edit rng: Rng, features: [Feature]) -> Current {
+  claim if features.size <= 12 { result.length <= 4900.0 }
+
   sites = choose_sites(edit rng, features)
   length = first_feature_x + feature_spacing * F64(features.size) + 140.0
   var current = channel(edit rng, length, sites)

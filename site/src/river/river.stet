@@ -54,6 +54,8 @@ pub type River {
 }
   // Each point is classed from the flow around it.
   claim every point in @points { winding.classify(@current, point.at) == point.kind }
+  // The proofs about distances hold on a map of this size.
+  claim @current.length <= 4900.0
   // The glass can be brought over each point, and the bridge doesn't hide it.
   claim every point in @points { is_in_sight(@current, point.at) }
   // Any two points are more than twice a mark's reach apart.

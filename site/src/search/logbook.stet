@@ -41,6 +41,32 @@ pub fn Logbook.judge(self, river: River, place: Point) -> Outcome {
 
 fn is_within_reach(point: Point, mark: Point) -> Bool { point.distance_to(mark) <= mark_reach }
 
+// No point steals a mark that's meant for another, so each can be marked, and the map finished. The
+// last hundredth of the reach is left out, for rounding.
+pub proof fn mark_finds_its_own_point(logbook: Logbook, river: River, id: Int, place: Point) {
+  require 0 <= id < river.points.size, place.is_within(6000.0)
+  require river.points[id].at.distance_to(place) <= mark_reach - 0.01
+  claim logbook.judge(river, place) == if logbook.has(id) { :found_before(id) } else { :found(id) }
+
+  if logbook.judge(river, place) is :found(other) | :found_before(other) {
+    near_points_are_close(river.points[id].at, river.points[other].at, place)
+  }
+}
+
+// This is the triangle inequality.
+proof fn near_points_are_close(a: Point, b: Point, place: Point) {
+  require a.is_within(5000.0), b.is_within(5000.0), place.is_within(6000.0)
+  require a.distance_to(place) <= mark_reach - 0.01, b.distance_to(place) <= mark_reach
+  claim a.distance_to(b) <= 2.0 * mark_reach and b.distance_to(a) <= 2.0 * mark_reach
+
+  (from_a, from_b) = (place - a, place - b)
+  prove from_a.dot(from_a) <= 675.49
+  prove from_b.dot(from_b) <= 676.001
+  prove (from_a + from_b).dot(from_a + from_b) >= 0.0
+  prove (b - a).dot(b - a) <= 2703.5
+  prove (a - b).dot(a - b) <= 2703.5
+}
+
 pub fn Logbook.record(edit self, outcome: Outcome) {
   // A new point is entered last, and nothing else adds an entry or loses one.
   claim if outcome is :found(id) and not (old @entries).has(id) {
@@ -91,6 +117,7 @@ pub fn Logbook.has_charted(self, eddy: Eddy) -> Bool {
 
 pub fn Logbook.has_finished(self, river: River) -> Bool {
   claim result == every id in 0..river.points.size { @entries.has(id) }
+  claim if @entries.is_empty() { not result }
 
   for id in 0..river.points.size {
     if not @has(id) { return false }

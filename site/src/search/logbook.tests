@@ -1,4 +1,7 @@
+import extra/gestures { Motion }
 import ../river/river { Choice }
+import ./camera { Camera }
+import ./hint { Hint }
 
 fn marked_at(river: River, places: [Point]) -> Logbook {
   var logbook = Logbook()
@@ -7,11 +10,39 @@ fn marked_at(river: River, places: [Point]) -> Logbook {
 }
 
 test "marks on every side of a point make one entry" {
-  first = river.generate(Choice {})
-  for id, point in first.points {
+  expect_one_entry_each(river.generate(Choice {}))
+}
+
+test "they do so on any river" (choice: Choice) { expect_one_entry_each(river.generate(choice)) }
+
+fn expect_one_entry_each(made: River) {
+  for id, point in made.points {
     ring = List.filled_by(12, i => point.at + Point.toward(F64(i)) * 25.9)
-    expect marked_at(first, ring) == Logbook { entries: [id] }
+    expect marked_at(made, ring) == Logbook { entries: [id] }
   }
+}
+
+test "any river is finished by taking hints, and by no mark before the last" (choice: Choice) {
+  made = river.generate(choice)
+  var logbook = Logbook(), camera = Camera { center: Point(520.0, -160.0) }
+  for _ in made.points {
+    expect not logbook.has_finished(made)
+    wide = hint.nearest_to(camera.center, made, logbook) else panic("no hint")
+    place = Hint { ..wide, is_tight: true }.center(made)
+    expect wide.center(made).distance_to(place) < wide.radius()
+
+    // She drags the point under the cross, where it mustn't be behind the bridge.
+    camera.follow(
+      Motion { x: 0.0, y: 0.0, dx: camera.center.x - place.x, dy: camera.center.y - place.y },
+      made.current.length,
+    )
+    expect camera.center.distance_to(place) < 1e-6 and not (300.0 < place.x < 380.0)
+    for _ in 0..2 { logbook.record(logbook.judge(made, camera.center)) }
+  }
+
+  expect logbook.has_finished(made) and logbook.misses == 0
+  expect made.eddies.all(eddy => logbook.has_charted(eddy))
+  expect logbook.entries_of(made, :whirl).sorted() == made.eddies.map(eddy => eddy.whirl)
 }
 
 test "a mark just out of reach is a miss, and one on land costs nothing" {
