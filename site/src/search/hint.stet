@@ -9,7 +9,9 @@ pub data Hint { id: Int, is_tight: Bool = false }
 pub fn nearest_to(place: Point, river: River, logbook: Logbook) -> Hint? {
   // Until the map is finished there's always a hint, and it's for a point that's left to mark.
   claim (result is none) == logbook.has_finished(river)
-  claim if result is some(hint) { 0 <= hint.id < river.points.size and not logbook.has(hint.id) }
+  claim if result is some(hint) {
+    0 <= hint.id < river.points.size and not logbook.has(hint.id)
+  }
 
   unmarked = List.filled_by(river.points.size, id => id).filter(id => not logbook.has(id))
   Hint { id: try unmarked.min_by(id => river.points[id].at.distance_to(place)) }

@@ -26,6 +26,10 @@ pub type Mystery { pub readonly haunts: List<Haunt>, pub readonly hiding_place: 
   }
 
 pub fn Mystery.new(river: River) -> Mystery {
+  // Each eddy has one haunt, which has that eddy's own traits.
+  claim result.haunts.size == river.eddies.size
+  claim every i, eddy in river.eddies { result.haunts[i].traits == traits_of(river, eddy) }
+
   // The river's layout has used the first few streams of this seed.
   var rng = random.stream(river.choice.number, 5 + Int(river.choice.length))
   profiles = river.eddies.map(eddy => traits_of(river, eddy))

@@ -1,0 +1,20 @@
+import ../river/river { Choice, generate }
+
+test "the boot's ink waits for the last mark, whichever that is, and goes when the marks do" {
+  made = generate(Choice {})
+  last = each(0..15)
+  var logbook = Logbook(), inking = Inking()
+  for id in 0..15 {
+    if id != last { logbook.record(:found(id)) }
+  }
+
+  expect inking.advance(logbook, 10.0) and not inking.advance(logbook, 10.0)
+  expect inking.of_river(made) == 0.0 and inking.of_point(last) == 0.0
+  for eddy in made.eddies {
+    expect inking.of_eddy(eddy) == if logbook.has_charted(eddy) { 1.0 } else { 0.0 }
+  }
+
+  logbook.record(:found(last))
+  expect inking.advance(logbook, 1.0) and inking.of_river(made) == 0.25
+  expect inking.advance(Logbook(), 1.0) and inking.of_river(made) == 0.0
+}
