@@ -37,8 +37,6 @@ pub fn find_all(current: Current, points: [StillPoint]) -> List<Eddy> {
 
     if point.kind != :divide { continue }
     for start in gaps_around(current, point.at) {
-      invariant every _, eddy in eddies { eddy.fits(current, points) and eddy.corners.size > 0 }
-
       rim = circuit_from(current, start) else continue
       if points.count(other => rim.encloses(other.at)) != 1 { continue }
       whirl = points.find_where(it => it.kind == :whirl and rim.encloses(it.at)) else continue

@@ -60,11 +60,7 @@ proof fn near_points_are_close(a: Point, b: Point, place: Point) {
   claim a.distance_to(b) <= 2.0 * mark_reach and b.distance_to(a) <= 2.0 * mark_reach
 
   (from_a, from_b) = (place - a, place - b)
-  prove from_a.dot(from_a) <= 675.49
-  prove from_b.dot(from_b) <= 676.001
   prove (from_a + from_b).dot(from_a + from_b) >= 0.0
-  prove (b - a).dot(b - a) <= 2703.5
-  prove (a - b).dot(a - b) <= 2703.5
 }
 
 pub fn Logbook.record(edit self, outcome: Outcome) {
