@@ -28,17 +28,34 @@ The current is one function, which gives each place a level. Water runs along li
 
 ## The rules
 
-**Foam, borders and lost things follow the same current.** This is tested, not proved. A drifter's step goes the way that the water does, so does each piece of each border, and lost things stay in their eddies.
+The generator proposes rivers at random, checks each, and throws away any that fails. So what's proved of every river is that none gets past those checks. That the generator ever finds one is only tested.
 
-**Nothing passes through rock.** This is checked on every step: a drifter refuses a move that would end on land or cut through a rock. It's proved that no step escapes that check. The geometry of the check is only tested, and so is the fact that drifters slide round a rock and don't stick. The few units that join a border to its dividing point, and the tails of foam, are drawn as straight lines, and are only tested too.
+**Foam, borders and lost things follow the same current.** This is tested, not proved. On generated rivers, borders, tails of foam and lost things all go the way that the water does, and the things stay in their eddies. On the screen, specks move to where the current takes them, also after a change of river.
 
-**A mark is classed from the flow around it,** by counting how the flow turns on a small ring round the point. It's proved that each still point has the class which that count gives, and that a ring in which no water heads upstream is never classed. That the count gives the right class is tested against a textbook's determinant. That no point is overlooked isn't proved. The generator throws away any river whose points don't add up as the Poincaré–Hopf theorem says they must, though a missed whirl and a missed dividing point could cancel.
+**Nothing passes through rock.** This is checked on every step: a drifter refuses a move that would end on land or cut through a rock. It's proved that:
 
-**Each point has one entry, however often it's marked.** It's proved that a logbook never has a point twice, that a mark finds a point exactly when one is within reach, that recording a new point adds it and loses no other, and that the lists for the notebook have each marked point once, under its own class. Turning a click into a place, measuring the reach, drawing those lists, and saving across reloads and tabs are tested.
+- No step escapes that check.
+- A line that passes it stays out of the rock all along its length, however the rock is tilted, to within a two-thousandth of its radius. That's for rocks with radii from 30 to 200, and places within 5,000 of the origin. That generated rivers fit those limits is only tested.
+- Borders, the rims and circuits of eddies, and the finished map's streams have every point in the water, and no rock between one point and the next. This leaves out the short joins from a border to the still points at its ends, and the piece that closes a rim. Those are tested.
+- Specks, leaves and their tails start out like that, and stay so while they're given the same current. Lost things start and stay in the water.
 
-**The finished map shows the boot.** It's proved that a map is finished exactly when every point is marked, that no clue denies a trait of the boot's eddy, and that this eddy is never ruled out. Working out an eddy's traits is only tested, as is that the clues together rule out all the others.
+A drifter that never moved would meet all of that, so it's tested that they slide round a rock and don't stick. A bank is checked only where a step ends. That no border cuts a bank in between is tested, and so is the room that a lost thing's picture needs.
+
+**A mark is classed from the flow around it,** by counting how the flow turns on a small ring round the point. It's proved that each point of every river has the class which that count gives, and that a ring in which no water heads upstream is never classed. That the count gives the right class is tested against a textbook's determinant.
+
+**No still point is overlooked.** This is checked for each river as it's made, and isn't proved. The points have to add up as the Poincaré–Hopf theorem says, and a census then rules out all water that's more than a unit from one of them. The census supposes a limit on how sharply the current changes, which is tested. Tests also look for still points by a different method.
+
+**Each mark draws its own borders.** It's proved that each point has its own list of borders, which all begin at that point, and that each whirl has just one eddy, whose rim goes round that whirl and no other point. How many borders a point has, where they end, working out what a rim goes round, and the drawing are only tested.
+
+**Each point has one entry, however often it's marked.** It's proved that a logbook never has a point twice, that a mark finds a point exactly when one is within reach, that recording a new point adds it and loses no other, and that the lists for the notebook have each marked point once, under its own class. It's also proved that the page only calls `start_again`, which rubs out the marks, after a yes in a dialog. Turning a click into a place, measuring distance, drawing those lists, and saving across reloads and tabs are tested.
+
+**Every map can be finished.** It's proved that each point is on the map and clear of the bridge, and that a mark within 25.99 of it, of a reach of 26, finds that point and no other. It's proved too that until the map is finished, there's an unmarked point for a hint to ring. That the glass can be dragged to each point, and where the ring goes, are tested.
+
+**The finished map shows the boot.** It's proved that a map is finished exactly when every point is marked, that the ink which raises the boot doesn't run before then, that no clue denies a trait of the boot's eddy, and that this eddy is never ruled out. Working out an eddy's traits is only tested, against watching it. So is painting the boot, and that the clues together rule out all the other eddies.
 
 **Foam shows only near the view.** It's proved that after each frame every speck is in the glass, or in a fixed margin round it. The size of the glass, and that no foam is painted outside it, are tested.
+
+**Saved marks stay where they were made.** This is tested, by pinning the place and class of every point on 41 rivers of each length.
 
 Tests of generated rivers try a few hundred of them, and not all. Page tests read the notebook's text and the canvas's pixels. Nothing tests what the chimes sound like.
 
@@ -48,6 +65,7 @@ Tests of generated rivers try a few hundred of them, and not all. Page tests rea
 - No border runs from a whirl, so marking one draws the circuits round it.
 - The boot's eddy is fixed when the river is made. The clues may single it out early, but the boot rises only at the last mark.
 - A saved mark is a position in the river's list of points. A change to the generator therefore needs a new storage key.
+- About one river in five thousand had still points that were overlooked before there was a census. Those rivers were redrawn, and have new, blank logbooks. The rest kept theirs.
 - If two tabs save within a few milliseconds of each other, the browser may lose one of the marks.
 
 ## Stet's parts
