@@ -45,7 +45,7 @@ A drifter that never moved would meet all of that, so it's tested that they slid
 
 **No still point is overlooked.** This is checked for each river as it's made, and isn't proved. The points have to add up as the Poincaré–Hopf theorem says, and a census then rules out all water that's more than a unit from one of them. The census supposes a limit on how sharply the current changes, which is tested. Tests also look for still points by a different method.
 
-**Each mark draws its own borders.** It's proved that each point has its own list of borders, which all begin at that point, and that each whirl has just one eddy, whose rim goes round that whirl and no other point. How many borders a point has, where they end, working out what a rim goes round, and the drawing are only tested.
+**Each mark draws its own borders.** It's proved that each point has its own borders, which all begin at that point: four in open water, one on a shore, and none for a whirl. It's also proved that each whirl has just one eddy, whose rim goes round that whirl and no other point. Where the borders end, working out what a rim goes round, and the drawing are only tested.
 
 **Each point has one entry, however often it's marked.** It's proved that a logbook never has a point twice, that a mark finds a point exactly when one is within reach, that recording a new point adds it and loses no other, and that the lists for the notebook have each marked point once, under its own class. It's also proved that the page only calls `start_again`, which rubs out the marks, after a yes in a dialog. Turning a click into a place, measuring distance, drawing those lists, and saving across reloads and tabs are tested.
 

@@ -5,6 +5,7 @@ import ./drifter
 import ./line { Line }
 import ./point { Point }
 import ./still { StillPoint }
+import ./winding
 
 // A border is picked up this far from its dividing point, since nothing moves at the point itself.
 const start_radius = 3.0
@@ -36,7 +37,13 @@ pub fn trace_all(current: Current, source: Point, points: [StillPoint]) -> List<
     border.runs_from(source) and border.is_afloat(current, points)
   }
 
-  branch_angles(current, source).filter_map(angle => {
+  // Four branches meet at a dividing point, but two that are very close can hide between stops.
+  var angles = branch_angles(current, source)
+  if angles.size != 4 and winding.classify(current, source) == :divide {
+    angles = branch_angles(current, source, stops: 1440)
+  }
+
+  angles.filter_map(angle => {
     start = source + Point.toward(angle) * start_radius
 
     // Two of a shore point's branches are just the shore.
@@ -46,8 +53,7 @@ pub fn trace_all(current: Current, source: Point, points: [StillPoint]) -> List<
 }
 
 // The directions in which the water has the same level as at `source`, in clockwise order.
-pub fn branch_angles(current: Current, source: Point) -> List<F64> {
-  stops = 48
+pub fn branch_angles(current: Current, source: Point, stops: Int = 48) -> List<F64> {
   var angles = List<F64>()
   for stop in 0..stops {
     // The walk doesn't begin due downstream, where a branch is likely to lie.

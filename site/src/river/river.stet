@@ -67,6 +67,10 @@ pub type River {
       traced.runs_from(point.at) and traced.is_afloat(@current, @points)
     }
   }
+  // Marking a dividing point always draws something.
+  claim every id, point in @points {
+    @borders[id].size == if point.kind == :whirl { 0 } else if point.shore is none { 4 } else { 1 }
+  }
   // Each eddy circles a whirl, and each whirl has just one eddy.
   claim @eddies.size == @choice.length.eddy_count
   claim every found in @eddies { found.fits(@current, @points) and found.corners.size > 0 }
@@ -113,13 +117,14 @@ pub fn generate(choice: Choice) -> River {
     if eddies.map(it => it.whirl) != whirls or not eddies.all(is_roomy) { continue }
     if has_false_calm(current, points) { continue }
 
-    // This comes last, so that it only marks a layout that would once have been kept.
-    if not census.is_complete(current, points) {
+    // These checks come last, so that they only mark a layout that would once have been kept.
+    borders = points.map(point => border.trace_all(current, point.at, points))
+    if borders.map(it => it.size) != points.map(border_count)
+        or not census.is_complete(current, points) {
       is_redrawn = true
       continue
     }
 
-    borders = points.map(point => border.trace_all(current, point.at, points))
     return River { choice, current, points, borders, eddies, is_redrawn }
   }
 }
@@ -160,6 +165,11 @@ fn whirls_among(points: [StillPoint]) -> List<Int> {
   }
 
   List.filled_by(points.size, id => id).filter(id => points[id].kind == :whirl)
+}
+
+// On a shore, two of a dividing point's branches are the shore itself, and one is inland.
+fn border_count(point: StillPoint) -> Int {
+  if point.kind == :whirl { 0 } else if point.shore is none { 4 } else { 1 }
 }
 
 fn is_roomy(found: Eddy) -> Bool { found.shortest_radius().length() >= least_eddy_radius }

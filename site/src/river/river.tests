@@ -19,6 +19,12 @@ test "a border that hugs a rock doesn't cut its corner" {
   expect_true_borders(generate(Choice { number: 58, length: :long }))
 }
 
+test "a border that leaves a rock at a very shallow angle is found" {
+  made = generate(Choice { number: 41_266, length: :long })
+  expect not made.is_redrawn
+  expect_true_borders(made)
+}
+
 // Each of these once had a pair of still points, close together, that couldn't be marked.
 test "a whirl and a dividing point that cancel each other aren't overlooked" {
   (number, length) = each(
