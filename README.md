@@ -30,7 +30,7 @@ The current is one function, which gives each place a level. Water runs along li
 
 The generator proposes rivers at random, checks each, and throws away any that fails. So what's proved of every river is that none gets past those checks. That the generator ever finds one is only tested.
 
-**Foam, borders and lost things follow the same current.** This is tested, not proved. On generated rivers, borders, tails of foam and lost things all go the way that the water does, and the things stay in their eddies. On the screen, specks move to where the current takes them, also after a change of river.
+**Foam, borders and lost things follow the same current.** This is tested, not proved. On generated rivers, borders, tails of foam and lost things all go the way that the water does, and the things stay in their eddies. A border's first three units, which lie under its mark, are drawn straight, though the water may curve there. On the screen, specks move to where the current takes them, also after a change of river.
 
 **Nothing passes through rock.** This is checked on every step: a drifter refuses a move that would end on land or cut through a rock. It's proved that:
 
@@ -65,7 +65,7 @@ Tests of generated rivers try a few hundred of them, and not all. Page tests rea
 - No border runs from a whirl, so marking one draws the circuits round it.
 - The boot's eddy is fixed when the river is made. The clues may single it out early, but the boot rises only at the last mark.
 - A saved mark is a position in the river's list of points. A change to the generator therefore needs a new storage key.
-- About one river in five thousand had still points that were overlooked before there was a census. Those rivers were redrawn, and have new, blank logbooks. The rest kept theirs.
+- Of the 299,997 rivers, 56 had still points that were overlooked before there was a census. Those rivers were redrawn, and have new, blank logbooks. The rest kept theirs.
 - If two tabs save within a few milliseconds of each other, the browser may lose one of the marks.
 
 ## Stet's parts
