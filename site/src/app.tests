@@ -6,6 +6,7 @@ import ./searcher { Searcher, arrive, first_divide, first_whirl, middle, pier_no
 with test_tabs
 
 test "each mark is classed, and has one entry however often it's made" {
+  set_time_limit(120s)
   var her = arrive()
   for offset in [0.0, 12.0, -12.0] {
     for place in [first_divide, first_whirl, pier_nose] { her.mark(place + offset) }

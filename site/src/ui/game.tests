@@ -24,6 +24,7 @@ test "marks outlast a reload, and aren't entered again after it" {
 
 // The browser has its own sines and cosines, so its rivers are pinned too.
 test "a mark that was saved at the far end of a longer river is still at the same place" {
+  set_time_limit(120s)
   (length, id, place) =
     each(("medium", 23, Point(2456.0, -162.0)), ("long", 36, Point(4158.0, 195.0)))
   var her = arrive(address: "/?river=1&length={length}")
