@@ -1,4 +1,4 @@
-import test_tabs { wait }
+import test_tabs { css, wait }
 import ../searcher { arrive, first_whirl }
 
 with test_tabs
@@ -37,4 +37,25 @@ test "an address that names no river opens the last one" {
     her.tab.visit(path)
     expect her.tallies()[0] == "0 of 7" and her.tab.address() == "/?river=7&length=medium"
   }
+}
+
+// A key that's pressed while a river is being made comes before the next frame. A test can only
+// hold that frame back by hiding the tab.
+test "a hint goes with its river, and doesn't wait for the next frame" {
+  set_time_limit(120s)
+  her = arrive()
+  her.tab.click("Another river")
+  her.tab.click("A whole day out: 11 eddies")
+  her.tab.type("River number", "1")
+  her.tab.click("Set out")
+  her.tab.click(css(".reaches button", showing: "lower reach"))
+  wait(2s)
+  her.tab.click("Hint")
+  expect her.message().ends_with("where the stream leaves a boulder.")
+  her.tab.hide()
+  her.tab.back()
+  expect her.message().starts_with("Drag the map")
+  her.tab.show()
+  her.tab.click("Hint")
+  expect her.message() == "There’s a dividing point inside the ring, in open water."
 }
