@@ -32,6 +32,10 @@ pub live hint = if @last_hint is some(last) and not @logbook.has(last.id) {
   none
 }
 
+// Whatever shows is on the river that's open, even between one frame and the next.
+tested claim if @hint is some(shown) { 0 <= shown.id < @river.points.size }
+tested claim every leaf in @leaves { @river.current.is_water(leaf.body.at) }
+
 // Clears away whatever belonged to the last river.
 pub fn begin() {
   @leaves = []
