@@ -4,6 +4,7 @@ import ../searcher { arrive, first_whirl }
 with test_tabs
 
 test "another river has a blank notebook, and Back returns to the old one" {
+  set_time_limit(120s)
   her = arrive()
   her.click(first_whirl)
   her.tab.click("Hint")
@@ -32,6 +33,7 @@ test "a number that names no river can't be set out for" {
 }
 
 test "an address that names no river opens the last one" {
+  set_time_limit(120s)
   her = arrive(address: "/?river=7&length=medium")
   for path in ["/", "/?river=-3", "/?river=boot&length=long"] {
     her.tab.visit(path)

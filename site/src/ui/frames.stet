@@ -23,14 +23,15 @@ pub fn run(canvas: HTMLCanvasElement) {
   land = document.element("canvas#land").get_context("2d") else return
   water = canvas.get_context("2d") else return
   measure(canvas)
+
+  // The scale to begin at depends on the size that was just measured.
+  viewpoint.begin()
   ResizeObserver(_ => measure(canvas)).observe(canvas)
   loop { await run_river(land, water) }
 }
 
 // Returns when another river is chosen.
 fn run_river(land: Pen, water: Pen) {
-  game.begin()
-  viewpoint.begin()
   choice = game.river.choice
   scenery = Scenery(game.river)
   survey = Survey(game.river)

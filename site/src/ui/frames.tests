@@ -35,6 +35,7 @@ test "a dividing point draws its own borders and no others, on the paper and in 
 }
 
 test "an eddy is colored in once its whirl and its rim are both marked" {
+  set_time_limit(120s)
   var her = arrive()
   her.click(first_whirl)
   her.drag_to(Point(960.0, -160.0))

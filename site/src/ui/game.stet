@@ -36,8 +36,15 @@ pub live hint = if @last_hint is some(last) and not @logbook.has(last.id) {
 tested claim if @hint is some(shown) { 0 <= shown.id < @river.points.size }
 tested claim every leaf in @leaves { @river.current.is_water(leaf.body.at) }
 
-// Clears away whatever belonged to the last river.
-pub fn begin() {
+// This doesn't wait for a frame, since keys that were pressed while the river was made come first.
+task change_river {
+  restart on address.choice
+
+  begin()
+}
+
+// Clears away whatever belonged to the last search.
+fn begin() {
   @leaves = []
   @last_hint = none
   @message = if @is_finished { words.ending(@mystery) } else { words.welcome }

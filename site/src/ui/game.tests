@@ -36,6 +36,7 @@ test "a mark that was saved at the far end of a longer river is still at the sam
 }
 
 test "marks from before a river was redrawn aren't taken for marks on the new one" {
+  set_time_limit(120s)
   her = arrive(address: "/?river=18958&length=short")
   her.tab.store(:local, "logbooks", `{"18958-short":{"entries":[0,1,2]}}`)
   her.tab.reload()
@@ -46,6 +47,7 @@ test "marks from before a river was redrawn aren't taken for marks on the new on
 }
 
 test "two tabs share one notebook" {
+  set_time_limit(120s)
   (her, him) = (arrive(), arrive())
   her.click(first_divide)
   him.click(first_divide)

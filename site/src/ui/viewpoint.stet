@@ -17,6 +17,12 @@ pub live can_zoom_out = @camera.scale > 1.02 * @camera.farthest_scale(game.river
 
 pub fn resize(size: Point) { @camera.size = Point(max(size.x, 100.0), max(size.y, 100.0)) }
 
+task change_river {
+  restart on game.river.choice
+
+  begin()
+}
+
 pub fn begin() {
   @goal = none
   @camera.center = below_the_bridge
