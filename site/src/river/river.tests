@@ -25,6 +25,13 @@ test "a border that leaves a rock at a very shallow angle is found" {
   expect_true_borders(made)
 }
 
+test "a border sets out along the current, where that curves sharply at its dividing point" {
+  (number, length) = each((61_231, Length.short), (78_688, :medium), (96_952, :medium))
+  made = generate(Choice { number, length })
+  expect not made.is_redrawn
+  expect_true_borders(made)
+}
+
 // Each of these once had a pair of still points, close together, that couldn't be marked.
 test "a whirl and a dividing point that cancel each other aren't overlooked" {
   (number, length) = each(
