@@ -16,11 +16,11 @@ const most_steps = 20_000
 pub data Border { line: Line, is_outgoing: Bool }
 
 // All of the border is in the water and clear of rocks, but for the joins to the still points at
-// its ends, which may lie on a rock. The last piece is let off only if it's such a join, and is
-// short.
+// its ends, which may lie on a rock. A join is straight and isn't checked, so it has to be short.
 pub spec fn Border.is_afloat(self, current: Current, points: [StillPoint]) -> Bool {
   path = @line.points
   path.size >= 2
+    and path[0].distance_to(path[1]) < 1.5
     and (current.floats(path[1..])
       or (path.size >= 3 and current.floats(path[1..path.size - 1]) and any end in points {
         identical(end.at, path[path.size - 1]) and end.at.distance_to(path[path.size - 2]) < 1.5
