@@ -71,7 +71,7 @@ fn border_path(border: Border, progress: F64, nib: F64) -> Path2D {
   // A border between two points is traced from both, and its arrows should only be drawn once.
   is_traced_twice = not border.is_outgoing and points[points.size - 1].x > 0.0
   if is_traced_twice { return path }
-  for step in 70..reached by 260 {
+  for step in 95..reached by 260 {
     stride = points[step] - points[step - 1]
     back = stride * (nib / stride.length()) * (if border.is_outgoing { -7.0 } else { 7.0 })
     tip = points[step]

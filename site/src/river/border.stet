@@ -1,15 +1,17 @@
 // The borders that run from a dividing point. No water ever crosses one.
 import math { tau }
 import ./current { Current }
-import ./drifter
+import ./drifter { Drifter }
 import ./line { Line }
 import ./point { Point }
 import ./still { StillPoint }
 import ./winding
 
-// A border is picked up this far from its dividing point, since nothing moves at the point itself.
+// A border is looked for this far from its dividing point, since nothing moves at the point itself.
 const start_radius = 3.0
-const arrival_radius = 1.5
+
+// The pen only crawls near a still point, so from this near the border is joined straight to it.
+const join_radius = 1.5
 const most_steps = 20_000
 
 // The line begins at the dividing point. If it's outgoing, the water runs that way too.
@@ -81,24 +83,48 @@ fn trace(current: Current, source: Point, start: Point, points: [StillPoint]) ->
     border.runs_from(source) and border.is_afloat(current, points)
   }
 
-  var pen = try drifter.drop(current, start)
   level = current.level(source).value
   ends = points.filter(point => current.level(point.at).value.is_near(level, 1e-3))
   is_outgoing = current.velocity(start).dot(start - source) > 0.0
   seconds = if is_outgoing { drifter.longest_step } else { -drifter.longest_step }
-  var line = Line { points: [source, start] }
+  var pen = try pen_beside(current, source, start, -seconds)
+  var line = Line { points: [source, pen.at] }
   for _ in 0..most_steps {
     invariant line.points.size >= 2 and identical(line.points[0], source)
+    invariant line.points[0].distance_to(line.points[1]) < join_radius
     invariant current.floats(line.points[1..]) and line.ends_at(pen.at)
 
+    before = pen.at
     pen.step(current, seconds: seconds)
     line.points.push(pen.at)
     if pen.at.x < 0.0 or pen.at.x > current.length { break }
-    if ends.first_where(end => end.at.distance_to(pen.at) < arrival_radius) is some(end) {
+    if ends.first_where(end => arrives_at(end.at, before, pen.at)) is some(end) {
       line.points.push(end.at)
       break
     }
   }
 
   Border { line, is_outgoing }
+}
+
+// The water may curve between `source` and `start`, so the pen first backs up along the border.
+fn pen_beside(current: Current, source: Point, start: Point, seconds: F64) -> Drifter? {
+  claim if result is some(pen) {
+    current.is_water(pen.at) and source.distance_to(pen.at) < join_radius
+  }
+
+  var pen = try drifter.drop(current, start)
+  for _ in 0..most_steps {
+    invariant current.is_water(pen.at)
+
+    if source.distance_to(pen.at) < join_radius { return pen }
+    pen.step(current, seconds: seconds)
+  }
+
+  none
+}
+
+// A step that leads away from a point doesn't arrive there, however near it ends.
+fn arrives_at(point: Point, from: Point, to: Point) -> Bool {
+  point.distance_to(to) < join_radius and point.distance_to(to) < point.distance_to(from)
 }
