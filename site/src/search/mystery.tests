@@ -1,3 +1,4 @@
+import ../river/current { Current }
 import ../river/point { Point }
 import ../river/river { Choice, generate }
 import ./flotsam { Flotsam }
@@ -28,6 +29,15 @@ fn expect_one_answer(made: River) {
   }
 }
 
+fn observed_reach(current: Current, at: Point) -> Trait {
+  if at.x < current.length / 3.0 { return :upper }
+  if at.x < current.length / 1.5 { :middle } else { :lower }
+}
+
+fn observed_side(current: Current, at: Point) -> Trait {
+  if at.y - current.north.y(at.x) < current.south.y(at.x) - at.y { :north } else { :south }
+}
+
 // Watches a boot go round the eddy, and says what's seen, without traits.stet.
 fn observed_traits(made: River, index: Int) -> List<Trait> {
   (current, eddy) = (made.current, made.eddies[index])
@@ -40,21 +50,14 @@ fn observed_traits(made: River, index: Int) -> List<Trait> {
     swept += before.x * after.y - before.y * after.x
   }
 
-  Point { x, y } = eddy.center
   touches_bank = eddy.rim.points.any(
     at => min(at.y - current.north.y(at.x), current.south.y(at.x) - at.y) < 10.0
   )
   [
     // On the screen, y grows downward.
     if swept > 0.0 { :clockwise } else { :counterclockwise },
-    if x < current.length / 3.0 {
-      :upper
-    } else if x < current.length / 1.5 {
-      :middle
-    } else {
-      :lower
-    },
-    if y - current.north.y(x) < current.south.y(x) - y { :north } else { :south },
+    observed_reach(current, eddy.center),
+    observed_side(current, eddy.center),
     if touches_bank { :backwater } else { :offshore },
   ]
 }
@@ -62,4 +65,44 @@ fn observed_traits(made: River, index: Int) -> List<Trait> {
 test "on any river, each eddy's traits are what a watcher would see" (choice: Choice) {
   made = generate(choice)
   for index, haunt in Mystery(made).haunts { expect haunt.traits == observed_traits(made, index) }
+}
+
+// What a clue's words deny. This reads the sentence as she would, and not the trait behind it.
+table denied_by(words: Str) -> Trait? {
+  "doesn’t circle clockwise."        => :clockwise
+  "doesn’t circle counterclockwise." => :counterclockwise
+  "isn’t in the upper reach."        => :upper
+  "isn’t in the middle reach."       => :middle
+  "isn’t in the lower reach."        => :lower
+  "isn’t on the north side."         => :north
+  "isn’t on the south side."         => :south
+  "isn’t in a backwater."            => :backwater
+  "isn’t offshore."                  => :offshore
+  else                               => none
+}
+
+// What's said of the boot has to be true wherever it floats, and not just of the whirl it circles.
+fn expect_true_clues(made: River) {
+  mystery = Mystery(made)
+  of_whirl = observed_traits(made, mystery.hiding_place)
+  var of_boot = Set.of(of_whirl)
+  var boot = Flotsam(made, mystery.hiding_place).boot
+  for _ in 0..600 {
+    boot.step(made.current)
+    of_boot.add(observed_reach(made.current, boot.at))
+    of_boot.add(observed_side(made.current, boot.at))
+  }
+
+  for clue in mystery.haunts.filter_map(haunt => haunt.clue) {
+    if clue.denial.strip_prefix("The boot’s whirl ") is some(words) {
+      expect denied_by(words) == clue and not of_whirl.has(clue)
+    } else {
+      words = clue.denial.strip_prefix("The boot ") else panic("a clue about something else")
+      expect denied_by(words) == clue and not of_boot.has(clue)
+    }
+  }
+}
+
+test "a clue is true of a boot that circles across the line between two reaches" {
+  expect_true_clues(generate(Choice { number: 3, length: :long }))
 }
