@@ -106,3 +106,7 @@ fn expect_true_clues(made: River) {
 test "a clue is true of a boot that circles across the line between two reaches" {
   expect_true_clues(generate(Choice { number: 3, length: :long }))
 }
+
+test "on any river, every clue is true as it's worded" (choice: Choice) {
+  expect_true_clues(generate(choice))
+}
