@@ -50,7 +50,7 @@ test "charting an eddy brings up its lost thing, whose clue crosses eddies off" 
   ]
   expect her.tab.count(css(".clue, .ruled-out, .entry .thing")) == 0
   her.mark(first_divide)
-  clue = "“The boot isn’t in the upper reach.”"
+  clue = "“The boot’s whirl isn’t in the upper reach.”"
   expect her.message() == "Widow’s Wheel is charted, and up bobs a rubber duck. {clue}"
   expect her.tab.texts(css(".clue")) == [clue]
   expect her.tab.name_of(css(".entry .thing")) == "a rubber duck"

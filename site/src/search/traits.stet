@@ -4,14 +4,15 @@ import ../river/eddy { Eddy }
 import ../river/point { Point }
 import ../river/river { River }
 
+// An eddy may lie across two reaches, or both sides of the river, so those go by its whirl.
 pub table Trait    | label: Str         | denial: Str {
   clockwise        | "clockwise"        | "The boot doesn’t circle clockwise."
   counterclockwise | "counterclockwise" | "The boot doesn’t circle counterclockwise."
-  upper            | "upper reach"      | "The boot isn’t in the upper reach."
-  middle           | "middle reach"     | "The boot isn’t in the middle reach."
-  lower            | "lower reach"      | "The boot isn’t in the lower reach."
-  north            | "north"            | "The boot isn’t on the north side."
-  south            | "south"            | "The boot isn’t on the south side."
+  upper            | "upper reach"      | "The boot’s whirl isn’t in the upper reach."
+  middle           | "middle reach"     | "The boot’s whirl isn’t in the middle reach."
+  lower            | "lower reach"      | "The boot’s whirl isn’t in the lower reach."
+  north            | "north"            | "The boot’s whirl isn’t on the north side."
+  south            | "south"            | "The boot’s whirl isn’t on the south side."
   backwater        | "backwater"        | "The boot isn’t in a backwater."
   offshore         | "offshore"         | "The boot isn’t offshore."
 }
