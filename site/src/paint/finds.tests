@@ -39,3 +39,9 @@ test "on a phone, the boot's flag isn't hidden under other eddies' names and mar
   set_time_limit(120s)
   expect_clear_flag(Choice { length: :long }, (390, 800))
 }
+
+test "nothing is painted over the boot's flag, on any length of river or size of window" {
+  set_time_limit(120s)
+  choice = Choice { number: 2, length: each(:short, :medium, :long) }
+  expect_clear_flag(choice, each((390, 800), (1280, 800)))
+}
