@@ -1,5 +1,6 @@
 // The lost things, and the names of their eddies.
 import browser
+import ../river/eddy { Eddy }
 import ../river/point { Point }
 import ../river/river { River }
 import ../search/camera { Camera }
@@ -62,23 +63,36 @@ fn afloat(pen: Pen, at: Point, draw: fn()) {
 }
 
 pub fn paint_names(pen: Pen, river: River, mystery: Mystery, inking: Inking, camera: Camera) {
-  size = 1.0 / camera.scale.pow(0.7)
   for i, eddy in river.eddies {
-    // The name goes on the side that's away from the numbered corners.
-    side = if river.points[eddy.corners[0]].at.y < eddy.center.y { 1.0 } else { -1.0 }
-    edge = eddy.rim.points.max_by(point => point.y * side) else continue
-    pen.save()
-    pen.translate(edge.x, edge.y)
-    pen.scale(size, size)
-    pen.global_alpha = min(inking.of_point(eddy.whirl) * 6.0, 1.0)
-    if i == mystery.hiding_place and inking.of_river(river) > 0.0 {
-      paint_flag(pen, mystery.haunts[i].name, side)
-    } else {
+    // The flag has the name of the boot's eddy.
+    if i == mystery.hiding_place and inking.of_river(river) > 0.0 { continue }
+    beside_eddy(pen, river, eddy, inking, camera, side => {
       paint_label(pen, mystery.haunts[i].name, Point(0.0, 16.0 * side))
-    }
-
-    pen.restore()
+    })
   }
+}
+
+// Says which eddy holds the boot, once the map is finished.
+pub fn paint_answer(pen: Pen, river: River, mystery: Mystery, inking: Inking, camera: Camera) {
+  if inking.of_river(river) > 0.0 {
+    beside_eddy(pen, river, river.eddies[mystery.hiding_place], inking, camera, side => {
+      paint_flag(pen, mystery.haunts[mystery.hiding_place].name, side)
+    })
+  }
+}
+
+// Draws about a point of the rim, on the side that's away from the numbered corners. `draw` is
+// given -1 for the north side, and 1 for the south.
+fn beside_eddy(pen: Pen, river: River, eddy: Eddy, inking: Inking, camera: Camera, draw: fn(F64)) {
+  side = if river.points[eddy.corners[0]].at.y < eddy.center.y { 1.0 } else { -1.0 }
+  edge = eddy.rim.points.max_by(point => point.y * side) else panic("an eddy has no rim")
+  size = 1.0 / camera.scale.pow(0.7)
+  pen.save()
+  pen.translate(edge.x, edge.y)
+  pen.scale(size, size)
+  pen.global_alpha = min(inking.of_point(eddy.whirl) * 6.0, 1.0)
+  draw(side)
+  pen.restore()
 }
 
 fn paint_label(pen: Pen, name: Str, at: Point) {

@@ -89,4 +89,7 @@ fn paint_water(pen: Pen, foam: Foam, flotsam: Flotsam, inking: Inking) {
   finds.paint_names(pen, game.river, game.mystery, inking, camera)
   if game.hint is some(hint) { aids.paint_hint(pen, hint, game.river) }
   paint_marks(pen, game.river, game.logbook, inking, camera)
+
+  // This comes last, since names and marks crowd together when the map is seen whole.
+  finds.paint_answer(pen, game.river, game.mystery, inking, camera)
 }
