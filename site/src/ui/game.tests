@@ -1,6 +1,6 @@
 import test_tabs { css, wait }
 import ../river/point { Point }
-import ../searcher { Searcher, arrive, first_divide, first_whirl, pier_nose }
+import ../searcher { Searcher, arrive, first_divide, first_whirl, middle, pier_nose }
 
 with test_tabs
 
@@ -74,6 +74,16 @@ test "a damaged save makes no false or double entries" {
 test "a finished map is still finished when she comes back" {
   her = come_back_to(`{"entries":[0,1,2,3,4,5,6,7,8,9,10,11,12,13,14],"misses":3,"hints":1}`)
   expect her.message().starts_with("The map is finished.") and her.tab.is_disabled("Hint")
+  expect her.tab.texts(css(".ending p")) == ["Found in The Slow Waltz after 3 misses and 1 hint"]
+}
+
+test "a leaf that's dropped on a finished map isn't counted as a miss" {
+  set_time_limit(120s)
+  her = come_back_to(`{"entries":[0,1,2,3,4,5,6,7,8,9,10,11,12,13,14],"misses":3,"hints":1}`)
+  her.tab.click("Watch the boot")
+  wait(2s)
+  her.click_pixel(middle + Point(0.0, -200.0))
+  expect her.message().starts_with("The water runs on there.")
   expect her.tab.texts(css(".ending p")) == ["Found in The Slow Waltz after 3 misses and 1 hint"]
 }
 
