@@ -23,6 +23,20 @@ pub Logbook is Json
 
 pub fn Logbook.new() -> Logbook { Logbook {} }
 
+pub fn Logbook.mark(edit self, river: River, place: Point) -> Outcome {
+  claim result == (old self).judge(river, place)
+  claim @entries == if result is :found(id) { old @entries + [id] } else { old @entries }
+
+  // The notebook says how many misses it took to find the boot, so later ones don't count.
+  spec is_miss = result == :running_water and not (old self).has_finished(river)
+  claim @misses == old @misses + if is_miss { 1 } else { 0 }
+  claim @hints == old @hints
+
+  outcome = @judge(river, place)
+  @record(outcome)
+  outcome
+}
+
 // Says what a mark at this place would find.
 pub fn Logbook.judge(self, river: River, place: Point) -> Outcome {
   claim (result is :found(_) | :found_before(_))

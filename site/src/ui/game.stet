@@ -57,9 +57,8 @@ pub fn start_again() {
 }
 
 pub fn mark(place: Point) {
-  outcome = @logbook.judge(@river, place)
-  book = @title
-  @shelf.change(it => it.get_or_insert(book, Logbook()).record(outcome))
+  (book, open_river) = (@title, @river)
+  outcome = @shelf.change(it => it.get_or_insert(book, Logbook()).mark(open_river, place))
   @message = words.about_mark(@river, @mystery, @logbook, outcome, place)
 
   // A miss drops a leaf, which shows where that water goes.
