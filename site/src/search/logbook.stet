@@ -33,7 +33,7 @@ pub fn Logbook.mark(edit self, river: River, place: Point) -> Outcome {
   claim @hints == old @hints
 
   outcome = @judge(river, place)
-  @record(outcome)
+  if not @has_finished(river) { @record(outcome) }
   outcome
 }
 
@@ -86,7 +86,6 @@ pub fn Logbook.record(edit self, outcome: Outcome) {
   }
 
   match outcome {
-    // Another tab may have entered the point since the mark was judged.
     :found(id) => if not @has(id) { @entries.push(id) }
     :running_water => @misses += 1
     :found_before(_) | :dry_land => {}

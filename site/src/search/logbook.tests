@@ -5,7 +5,7 @@ import ./hint { Hint }
 
 fn marked_at(river: River, places: [Point]) -> Logbook {
   var logbook = Logbook()
-  for place in places { logbook.record(logbook.judge(river, place)) }
+  for place in places { _ = logbook.mark(river, place) }
   logbook
 }
 
@@ -37,7 +37,7 @@ test "any river is finished by taking hints, and by no mark before the last" (ch
       made.current.length,
     )
     expect camera.center.distance_to(place) < 1e-6 and not (300.0 < place.x < 380.0)
-    for _ in 0..2 { logbook.record(logbook.judge(made, camera.center)) }
+    for _ in 0..2 { _ = logbook.mark(made, camera.center) }
   }
 
   expect logbook.has_finished(made) and logbook.misses == 0
@@ -51,7 +51,7 @@ test "a mark just out of reach is a miss, and one on land costs nothing" {
   expect marked_at(first, [Point(500.0, 900.0), first.current.rocks[0].shape.center]) == Logbook()
 }
 
-test "two tabs that find the same point make one entry" {
+test "a point that's recorded twice has one entry" {
   var logbook = Logbook()
   logbook.record(:found(3))
   logbook.record(:found(3))

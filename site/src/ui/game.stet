@@ -4,7 +4,7 @@ import ../river/point { Point }
 import ../river/river as rivers
 import ../search/foam { Speck, leaf_lifetime, leaf_tail_size, speck_at }
 import ../search/hint as hints { Hint }
-import ../search/logbook as logbooks { Logbook }
+import ../search/logbook as logbooks { Logbook, Outcome }
 import ../search/mystery as mysteries { Mystery }
 import ./address
 import ./words
@@ -56,7 +56,7 @@ pub fn start_again() {
   begin()
 }
 
-pub fn mark(place: Point) {
+pub fn mark(place: Point) -> Outcome {
   (book, open_river) = (@title, @river)
   outcome = @shelf.change(it => it.get_or_insert(book, Logbook()).mark(open_river, place))
   @message = words.about_mark(@river, @mystery, @logbook, outcome, place)
@@ -65,6 +65,8 @@ pub fn mark(place: Point) {
   if outcome == :running_water and speck_at(@river.current, place) is some(leaf) {
     @leaves.push(leaf)
   }
+
+  outcome
 }
 
 // Asking for a hint that can't be made any plainer costs nothing.

@@ -1,7 +1,7 @@
 // What the searcher does, where that changes both her search and her view.
 import widgets/dialog
 import ../river/point { Point }
-import ../search/logbook { Logbook }
+import ../search/logbook { Logbook, Outcome }
 import ./chimes { Chime }
 import ./game
 import ./viewpoint
@@ -13,15 +13,15 @@ pub fn tap(place: Point) {
 
 fn mark(place: Point) {
   before = game.logbook
-  game.mark(place)
-  chime = chime_for(before, game.logbook) else return
+  outcome = game.mark(place)
+  chime = chime_for(outcome, before, game.logbook) else return
   if chime == :boot { visit_boot() }
   chimes.play(chime)
 }
 
-fn chime_for(before: Logbook, after: Logbook) -> Chime? {
-  if after.misses > before.misses { return :plop }
-  if after.entries == before.entries { return none }
+fn chime_for(outcome: Outcome, before: Logbook, after: Logbook) -> Chime? {
+  if outcome == :running_water { return :plop }
+  if outcome is not :found(_) { return none }
   if after.has_finished(game.river) { return :boot }
   closes_eddy = game.river.eddies.any(it => after.has_charted(it) and not before.has_charted(it))
   if closes_eddy { :eddy } else { :find }
