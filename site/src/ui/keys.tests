@@ -1,5 +1,5 @@
 import test_tabs { wait }
-import ../searcher { arrive }
+import ../searcher { Searcher, arrive }
 
 with test_tabs
 
@@ -32,4 +32,17 @@ test "keys leave the map alone while the guide is open" {
   expect her.message().starts_with("Drag the map")
   her.tab.press("h")
   expect her.message().starts_with("There’s a dividing point")
+}
+
+fn hold(her: Searcher, key: Str) {
+  her.tab.key_down(key)
+  for _ in 0..5 { her.tab.key_repeat(key) }
+  her.tab.key_up(key)
+}
+
+test "holding M over a point doesn't replace the news of it" {
+  her = arrive()
+  for _ in 0..2 { her.tab.press("right") }
+  hold(her, "m")
+  expect her.message().starts_with("A dividing point, in open water.")
 }
