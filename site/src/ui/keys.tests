@@ -41,8 +41,20 @@ fn hold(her: Searcher, key: Str) {
 }
 
 test "holding M over a point doesn't replace the news of it" {
+  set_time_limit(120s)
   her = arrive()
   for _ in 0..2 { her.tab.press("right") }
   hold(her, "m")
   expect her.message().starts_with("A dividing point, in open water.")
+}
+
+test "each key that the notebook counts is counted once, however long it's held" {
+  set_time_limit(120s)
+  her = arrive()
+  her.tab.focus("The river")
+  for (key, misses, hints) in [("m", 1, 0), ("enter", 2, 0), ("h", 2, 1)] {
+    hold(her, key)
+    expect her.tab.stored(:local, "logbooks")
+      == "\{\"1-short\":\{\"entries\":[],\"misses\":{misses},\"hints\":{hints}}}"
+  }
 }
