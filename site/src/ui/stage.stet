@@ -32,7 +32,7 @@ pub view Stage() {
       on.pointerup={if @pointers.lift(event) { moves.tap(place_of(event)) }}
       on.pointercancel={@pointers.cancel(event)}
       on.wheel.prevent={viewpoint.drag(gestures.wheel(event, always_zooms: true))}
-      on.keydown.enter={moves.tap(viewpoint.aim)}
+      on.keydown.enter={if not event.repeat { moves.tap(viewpoint.aim) }}
     ></canvas>
     <p class="message" role="status">{game.message}</p>
     <Toolbar/>
