@@ -71,6 +71,12 @@ test "a damaged save makes no false or double entries" {
   expect her.tallies() == ["1 of 4", "0 of 11"]
 }
 
+test "a damaged logbook doesn't take another river's marks with it" {
+  set_time_limit(120s)
+  her = come_back_to(`{"entries":[5]},"2-short":{"entries":[1,1]}`)
+  expect her.tallies() == ["1 of 4", "0 of 11"]
+}
+
 test "a finished map is still finished when she comes back" {
   her = come_back_to(`{"entries":[0,1,2,3,4,5,6,7,8,9,10,11,12,13,14],"misses":3,"hints":1}`)
   expect her.message().starts_with("The map is finished.") and her.tab.is_disabled("Hint")
