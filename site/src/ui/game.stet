@@ -6,6 +6,7 @@ import ../search/foam { Speck, leaf_lifetime, leaf_tail_size, speck_at }
 import ../search/hint as hints { Hint }
 import ../search/logbook as logbooks { Logbook, Outcome }
 import ../search/mystery as mysteries { Mystery }
+import ../search/shelf as shelves { read_shelf }
 import ./address
 import ./words
 
@@ -13,7 +14,7 @@ pub live river = rivers.generate(address.choice)
 pub live mystery = Mystery(@river)
 
 // Each river has its own logbook, which every tab shares.
-live shelf = storage.slot("logbooks", Map<Text, Logbook>())
+live shelf = storage.slot("logbooks", Map<Text, Logbook>(), from_text: read_shelf)
 
 // Marks that were saved before a river was redrawn would name the wrong points.
 live edition = if @river.is_redrawn { "-redrawn" } else { "" }
