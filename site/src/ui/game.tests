@@ -75,6 +75,10 @@ test "a damaged logbook doesn't take another river's marks with it" {
   set_time_limit(120s)
   her = come_back_to(`{"entries":[5]},"2-short":{"entries":[1,1]}`)
   expect her.tallies() == ["1 of 4", "0 of 11"]
+
+  // The next save sets the damaged text aside.
+  her.click(first_divide)
+  expect (her.tab.stored(:local, "logbooks.replaced") else "").contains("[1,1]")
 }
 
 test "a finished map is still finished when she comes back" {
