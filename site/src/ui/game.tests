@@ -57,6 +57,17 @@ test "two tabs share one notebook" {
   expect her.tallies() == ["1 of 4", "2 of 11"] and him.tallies() == her.tallies()
 }
 
+test "the status line follows when another tab finishes the map, or starts it again" {
+  set_time_limit(120s)
+  her = arrive()
+  her.tab.store(:local, "logbooks", `{"1-short":{"entries":[0,1,2,3,4,5,6,7,8,9,10,11,12,13,14]}}`)
+  wait(500ms)
+  expect her.message().starts_with("The map is finished.")
+  her.tab.store(:local, "logbooks", `{"1-short":{}}`)
+  wait(500ms)
+  expect her.message().starts_with("Drag the map")
+}
+
 test "the search goes on when nothing can be saved" {
   her = arrive()
   her.tab.set_storage_full(true)
