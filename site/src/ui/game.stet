@@ -37,6 +37,9 @@ pub live hint = if @last_hint is some(last) and not @logbook.has(last.id) {
 tested claim if @hint is some(shown) { 0 <= shown.id < @river.points.size }
 tested claim every leaf in @leaves { @river.current.is_water(leaf.body.at) }
 
+// The status line never says the opposite of the notebook.
+tested claim @message != if @is_finished { words.welcome } else { words.ending(@mystery) }
+
 // This doesn't wait for a frame, since keys that were pressed while the river was made come first.
 task change_river {
   restart on address.choice
