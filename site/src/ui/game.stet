@@ -47,10 +47,21 @@ task change_river {
   begin()
 }
 
+// Another tab may finish the map, or start it again.
+task follow_the_map {
+  restart on @is_finished
+
+  tell_how_it_stands()
+}
+
 // Clears away whatever belonged to the last search.
 fn begin() {
   @leaves = []
   @last_hint = none
+  tell_how_it_stands()
+}
+
+fn tell_how_it_stands() {
   @message = if @is_finished { words.ending(@mystery) } else { words.welcome }
 }
 
