@@ -22,6 +22,24 @@ test "marks outlast a reload, and aren't entered again after it" {
   expect her.tallies() == ["1 of 4", "0 of 11"]
 }
 
+// A test can't kill the browser, so this looks in the area that Stet restores after a crash.
+test "marks are saved where they outlast a crash, along with those from an earlier version" {
+  set_time_limit(120s)
+  her = arrive()
+  her.tab.store(:local, "logbooks", `{"1-short":{"entries":[0]},"2-long":{"entries":[3]}}`)
+  her.tab.reload()
+  wait(500ms)
+  her.click(first_whirl)
+  expect her.tab.stored(:unsent, "logbooks")
+    == `{"1-short":{"entries":[0,5],"misses":0,"hints":0},"2-long":{"entries":[3],"misses":0,"hints":0}}`
+
+  // Once they're rubbed out, the earlier ones don't come back.
+  her.tab.click("Start again")
+  her.tab.click("Rub them out")
+  her.tab.reload()
+  expect her.tallies() == ["0 of 4", "0 of 11"]
+}
+
 // The browser has its own sines and cosines, so its rivers are pinned too.
 test "a mark that was saved at the far end of a longer river is still at the same place" {
   set_time_limit(120s)
