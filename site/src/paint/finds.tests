@@ -13,7 +13,7 @@ fn expect_clear_flag(choice: Choice, window: (Int, Int)) {
   entries = List.filled_by(made.points.size, id => "{id}").join(",")
   her = arrive(address: "/?river={choice.number}&length={choice.length.name}")
   her.tab.resize(window.0, window.1)
-  her.tab.store(:local, "logbooks", "\{\"{title}\":\{\"entries\":[{entries}]}}")
+  her.tab.store(:unsent, "logbooks", "\{\"{title}\":\{\"entries\":[{entries}]}}")
   her.tab.reload()
   wait(4s)
 

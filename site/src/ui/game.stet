@@ -13,8 +13,11 @@ import ./words
 pub live river = rivers.generate(address.choice)
 pub live mystery = Mystery(@river)
 
-// Each river has its own logbook, which every tab shares.
-live shelf = storage.slot("logbooks", Map<Text, Logbook>(), from_text: read_shelf)
+// Earlier versions of the page saved in `:local`, so that's what she has until her next mark.
+var earlier_shelf = read_shelf(Storage.get(:local, "logbooks") else "") else Map<Text, Logbook>()
+
+// Each river has its own logbook, which every tab shares. Only this area outlasts a crash.
+live shelf = storage.slot("logbooks", @earlier_shelf, from_text: read_shelf, area: :unsent)
 
 // Marks that were saved before a river was redrawn would name the wrong points.
 live edition = if @river.is_redrawn { "-redrawn" } else { "" }

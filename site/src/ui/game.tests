@@ -6,7 +6,7 @@ with test_tabs
 
 fn come_back_to(logbook: Str) -> Searcher {
   her = arrive()
-  her.tab.store(:local, "logbooks", `{"1-short":` + logbook + `}`)
+  her.tab.store(:unsent, "logbooks", `{"1-short":` + logbook + `}`)
   her.tab.reload()
   wait(500ms)
   her
@@ -46,7 +46,7 @@ test "a mark that was saved at the far end of a longer river is still at the sam
   (length, id, place) =
     each(("medium", 23, Point(2456.0, -162.0)), ("long", 36, Point(4158.0, 195.0)))
   var her = arrive(address: "/?river=1&length={length}")
-  her.tab.store(:local, "logbooks", "\{\"1-{length}\":\{\"entries\":[{id}]}}")
+  her.tab.store(:unsent, "logbooks", "\{\"1-{length}\":\{\"entries\":[{id}]}}")
   her.tab.reload()
   wait(500ms)
   her.mark(place)
@@ -56,10 +56,10 @@ test "a mark that was saved at the far end of a longer river is still at the sam
 test "marks from before a river was redrawn aren't taken for marks on the new one" {
   set_time_limit(120s)
   her = arrive(address: "/?river=18958&length=short")
-  her.tab.store(:local, "logbooks", `{"18958-short":{"entries":[0,1,2]}}`)
+  her.tab.store(:unsent, "logbooks", `{"18958-short":{"entries":[0,1,2]}}`)
   her.tab.reload()
   expect her.tab.count(css(".entry")) == 0
-  her.tab.store(:local, "logbooks", `{"18958-short-redrawn":{"entries":[0,1,2]}}`)
+  her.tab.store(:unsent, "logbooks", `{"18958-short-redrawn":{"entries":[0,1,2]}}`)
   her.tab.reload()
   expect her.tab.count(css(".entry")) == 3
 }
@@ -78,10 +78,10 @@ test "two tabs share one notebook" {
 test "the status line follows when another tab finishes the map, or starts it again" {
   set_time_limit(120s)
   her = arrive()
-  her.tab.store(:local, "logbooks", `{"1-short":{"entries":[0,1,2,3,4,5,6,7,8,9,10,11,12,13,14]}}`)
+  her.tab.store(:unsent, "logbooks", `{"1-short":{"entries":[0,1,2,3,4,5,6,7,8,9,10,11,12,13,14]}}`)
   wait(500ms)
   expect her.message().starts_with("The map is finished.")
-  her.tab.store(:local, "logbooks", `{"1-short":{}}`)
+  her.tab.store(:unsent, "logbooks", `{"1-short":{}}`)
   wait(500ms)
   expect her.message().starts_with("Drag the map")
 }
@@ -107,7 +107,7 @@ test "a damaged logbook doesn't take another river's marks with it" {
 
   // The next save sets the damaged text aside.
   her.click(first_divide)
-  expect (her.tab.stored(:local, "logbooks.replaced") else "").contains("[1,1]")
+  expect (her.tab.stored(:unsent, "logbooks.replaced") else "").contains("[1,1]")
 }
 
 test "a finished map is still finished when she comes back" {
