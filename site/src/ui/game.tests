@@ -137,3 +137,16 @@ test "starting again rubs out the marks, but only if she's sure" {
   her.tab.reload()
   expect her.tallies() == ["0 of 4", "0 of 11"]
 }
+
+// The claim in app.stet asks for a yes, but not that it was about the river that's open.
+test "going Back withdraws the question, so a yes can't rub out another river" {
+  set_time_limit(120s)
+  her = come_back_to(`{"entries":[5]},"2-short":{"entries":[0]}`)
+  her.tab.click("Another river")
+  her.tab.type("River number", "2")
+  her.tab.click("Set out")
+  her.tab.click("Start again")
+  expect her.tab.is_visible("Rub them out")
+  her.tab.back()
+  expect not her.tab.is_visible("Rub them out") and her.tallies() == ["1 of 4", "0 of 11"]
+}
