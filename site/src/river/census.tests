@@ -26,7 +26,14 @@ fn steepness(current: Current, place: Point) -> F64 {
 }
 
 test "the velocity changes no faster than the census supposes" (choice: Choice) {
-  current = generate(choice).current
+  expect_gentle(generate(choice).current)
+}
+
+test "nor does it on the steepest river that's known" {
+  expect_gentle(generate(Choice { number: 79_594, length: :long }).current)
+}
+
+fn expect_gentle(current: Current) {
   var steepest = 0.0
   for x in 0..current.length.to_int_clamped() by 20 {
     for row in 0..=40 {
@@ -35,10 +42,14 @@ test "the velocity changes no faster than the census supposes" (choice: Choice) 
     }
   }
 
-  // It's steepest beside a rock.
+  // It's steepest at a rock. The census reads the middle of each square, which may be just inside.
+  deepest = Point(F64(square_size), F64(square_size)).length() / 2.0
   for rock in current.rocks {
     for stop in 0..200 {
-      steepest = max(steepest, steepness(current, rock.shape.edge(F64(stop))))
+      for depth in [0.0, deepest / 2.0, deepest] {
+        place = rock.shape.edge(F64(stop), scale: 1.0 - depth / rock.shape.across)
+        steepest = max(steepest, steepness(current, place))
+      }
     }
   }
 

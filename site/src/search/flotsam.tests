@@ -1,9 +1,9 @@
 import ../river/point { Point }
 import ../river/river { Choice, generate }
 
-// A thing is drawn with a radius of about 15.
+// A thing's picture reaches 15 each way, so its corners and their outline reach about 23.
 fn is_clear_of_shores(current: Current, at: Point) -> Bool {
-  List.filled_by(13, i => at + Point.toward(F64(i) / 2.0) * 15.0).all(it => current.is_water(it))
+  List.filled_by(13, i => at + Point.toward(F64(i) / 2.0) * 23.0).all(it => current.is_water(it))
 }
 
 test "each thing keeps moving in its own eddy, clear of rocks and of the boot" {
