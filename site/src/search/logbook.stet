@@ -47,6 +47,10 @@ pub fn Logbook.judge(self, river: River, place: Point) -> Outcome {
       and (result is :found_before(_)) == @entries.has(id)
   }
 
+  claim if result is :running_water | :dry_land {
+    (result == :running_water) == river.current.is_water(place)
+  }
+
   match river.points.find_where(point => is_within_reach(point.at, place)) {
     some(id) => if @has(id) { :found_before(id) } else { :found(id) }
     none => if river.current.is_water(place) { :running_water } else { :dry_land }
