@@ -15,6 +15,12 @@ It's written in Stet, whose pages are experimental. This one has been tried only
     stet prove
     stet release        # writes the site to site/dist
 
+## Questions for the owner
+
+- **Is it enough that one person can search in several tabs?** All the logbooks are saved as one value. If two tabs save within a fraction of a second, one of the marks may be lost, even on different rivers. A record for each mark would prevent that, but needs a new saved format.
+- **Should one mark chart two eddies?** On about one river in 160, a dividing point lies within six units of a neighboring eddy too, and counts as being on both rims. That eddy then waits for the point. If one mark charts both, the notebook shows both, but the status line tells only of the first. The alternative is to count only the points whose own borders fence an eddy in.
+- **Should a searcher be told that her river was redrawn?** Of the 299,997 rivers, 56 had still points that were overlooked before there was a census. Those were redrawn, and have new, blank logbooks. The old marks are still saved, but the page says nothing of them.
+
 ## How it works
 
 The current is one function, which gives each place a level. Water runs along lines of equal level, and every shore is such a line. Foam, leaves, lost things and the pen that traces a border are all `Drifter`s, which only river/drifter.stet can move.
@@ -30,13 +36,13 @@ The current is one function, which gives each place a level. Water runs along li
 
 The generator proposes rivers at random, checks each, and throws away any that fails. So what's proved of every river is that none gets past those checks. That the generator ever finds one is only tested.
 
-**Foam, borders and lost things follow the same current.** This is tested, not proved. On generated rivers, borders, tails of foam and lost things all go the way that the water does, and the things stay in their eddies. A border's first three units, which lie under its mark, are drawn straight, though the water may curve there. On the screen, specks move to where the current takes them, also after a change of river.
+**Foam, borders and lost things follow the same current.** This is tested, not proved. On generated rivers, borders, tails of foam and lost things all go the way that the water does, and the things stay in their eddies. On the screen, specks move to where the current takes them, also after a change of river.
 
 **Nothing passes through rock.** This is checked on every step: a drifter refuses a move that would end on land or cut through a rock. It's proved that:
 
 - No step escapes that check.
 - A line that passes it stays out of the rock all along its length, however the rock is tilted, to within a two-thousandth of its radius. That's for rocks with radii from 30 to 200, and places within 5,000 of the origin. That generated rivers fit those limits is only tested.
-- Borders, the rims and circuits of eddies, and the finished map's streams have every point in the water, and no rock between one point and the next. This leaves out the short joins from a border to the still points at its ends, and the piece that closes a rim. Those are tested.
+- Borders, the rims and circuits of eddies, and the finished map's streams have every point in the water, and no rock between one point and the next. This leaves out the straight joins from a border to the still points at its ends, and the piece that closes a rim. It's proved that a join is under 1.5 units long, and tested that these pieces stay off land.
 - Specks, leaves and their tails start out like that, and stay so while they're given the same current. Lost things start and stay in the water.
 
 A drifter that never moved would meet all of that, so it's tested that they slide round a rock and don't stick. A bank is checked only where a step ends. That no border cuts a bank in between is tested, and so is the room that a lost thing's picture needs.
@@ -47,15 +53,15 @@ A drifter that never moved would meet all of that, so it's tested that they slid
 
 **Each mark draws its own borders.** It's proved that each point has its own borders, which all begin at that point: four in open water, one on a shore, and none for a whirl. It's also proved that each whirl has just one eddy, whose rim goes round that whirl and no other point. Where the borders end, working out what a rim goes round, and the drawing are only tested.
 
-**Each point has one entry, however often it's marked.** It's proved that a logbook never has a point twice, that a mark finds a point exactly when one is within reach, that recording a new point adds it and loses no other, and that the lists for the notebook have each marked point once, under its own class. It's also proved that the page only calls `start_again`, which rubs out the marks, after a yes in a dialog. Turning a click into a place, measuring distance, drawing those lists, and saving across reloads and tabs are tested.
+**Each point has one entry, however often it's marked.** It's proved that a logbook never has a point twice, that a mark finds a point exactly when one is within reach, that marking a new point adds it and loses no other, that each miss is counted once until the map is finished and none after, and that the lists for the notebook have each marked point once, under its own class. It's also proved that the page only calls `start_again`, which rubs out the marks, after a yes in a dialog. Turning a click into a place, measuring distance, drawing those lists, and saving across reloads and tabs are tested.
 
 **Every map can be finished.** It's proved that each point is on the map and clear of the bridge, and that a mark within 25.99 of it, of a reach of 26, finds that point and no other. It's proved too that until the map is finished, there's an unmarked point for a hint to ring. That the glass can be dragged to each point, and where the ring goes, are tested.
 
-**The finished map shows the boot.** It's proved that a map is finished exactly when every point is marked, that the ink which raises the boot doesn't run before then, that no clue denies a trait of the boot's eddy, and that this eddy is never ruled out. Working out an eddy's traits is only tested, against watching it. So is painting the boot, and that the clues together rule out all the other eddies.
+**The finished map shows the boot.** It's proved that a map is finished exactly when every point is marked, that the ink which raises the boot doesn't run before then, that no clue denies a trait of the boot's eddy, and that this eddy is never ruled out. Working out an eddy's traits is only tested, against watching it. So is that each clue's words are true, that the clues together rule out all the other eddies, and painting the boot, with nothing over its flag.
 
 **Foam shows only near the view.** It's proved that after each frame every speck is in the glass, or in a fixed margin round it. The size of the glass, and that no foam is painted outside it, are tested.
 
-**Saved marks stay where they were made.** This is tested, by pinning the place and class of every point on 41 rivers of each length.
+**Saved marks stay where they were made.** This is tested, by pinning the place and class of every point on 41 rivers of each length. It's also tested that one damaged logbook spares the rest, and that marks are kept in the storage area that outlasts a crash. No test kills the browser.
 
 Tests of generated rivers try a few hundred of them, and not all. Page tests read the notebook's text and the canvas's pixels. Nothing tests what the chimes sound like.
 
@@ -63,10 +69,9 @@ Tests of generated rivers try a few hundred of them, and not all. Page tests rea
 
 - Where a stream strikes or leaves a rock, a pier or a bank, that's a dividing point too, and has to be marked.
 - No border runs from a whirl, so marking one draws the circuits round it.
+- An eddy's reach and side are those of its whirl.
 - The boot's eddy is fixed when the river is made. The clues may single it out early, but the boot rises only at the last mark.
 - A saved mark is a position in the river's list of points. A change to the generator therefore needs a new storage key.
-- Of the 299,997 rivers, 56 had still points that were overlooked before there was a census. Those rivers were redrawn, and have new, blank logbooks. The rest kept theirs.
-- If two tabs save within a few milliseconds of each other, the browser may lose one of the marks.
 
 ## Stet's parts
 
