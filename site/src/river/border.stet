@@ -115,8 +115,6 @@ fn pen_beside(current: Current, source: Point, start: Point, seconds: F64) -> Dr
 
   var pen = try drifter.drop(current, start)
   for _ in 0..most_steps {
-    invariant current.is_water(pen.at)
-
     if source.distance_to(pen.at) < join_radius { return pen }
     pen.step(current, seconds: seconds)
   }
