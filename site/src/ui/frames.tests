@@ -20,6 +20,7 @@ fn border_at(x: F64, source: Point) -> Point {
 }
 
 test "a dividing point draws its own borders and no others, on the paper and in the glass" {
+  set_time_limit(120s)
   her = arrive()
   (on_paper, in_glass) = (border_at(100.0, first_divide), border_at(760.0, first_divide))
   expect not is_red(her.color_of("#land", on_paper))

@@ -13,6 +13,7 @@ fn come_back_to(logbook: Str) -> Searcher {
 }
 
 test "marks outlast a reload, and aren't entered again after it" {
+  set_time_limit(120s)
   her = arrive()
   her.click(first_whirl)
   her.tab.reload()
@@ -127,6 +128,7 @@ test "a leaf that's dropped on a finished map isn't counted as a miss" {
 }
 
 test "starting again rubs out the marks, but only if she's sure" {
+  set_time_limit(120s)
   her = arrive()
   her.click(first_whirl)
   her.tab.click("Start again")

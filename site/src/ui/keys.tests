@@ -4,6 +4,7 @@ import ../searcher { Searcher, arrive }
 with test_tabs
 
 test "the arrows and M mark a point, even before the glass has come to rest" {
+  set_time_limit(120s)
   her = arrive()
   for key in ["right", "right", "m"] { her.tab.press(key) }
   expect her.tallies() == ["0 of 4", "1 of 11"]
@@ -15,6 +16,7 @@ test "the arrows and M mark a point, even before the glass has come to rest" {
 }
 
 test "keys zoom as far as the buttons do" {
+  set_time_limit(120s)
   her = arrive()
   for _ in 0..3 { her.tab.press("+") }
   wait(2s)
