@@ -18,7 +18,7 @@ It's written in Stet, whose pages are experimental. This one has been tried only
 ## Questions for the owner
 
 - **Is it enough that one person can search in several tabs?** All the logbooks are saved as one value. If two tabs save within a fraction of a second, one of the marks may be lost, even on different rivers. A record for each mark would prevent that, but needs a new saved format.
-- **Should one mark chart two eddies?** On about one river in 160, a dividing point lies within six units of a neighboring eddy too, and counts as being on both rims. That eddy then waits for the point. If one mark charts both, the notebook shows both, but the status line tells only of the first. The alternative is to count only the points whose own borders fence an eddy in.
+- **Should one mark chart two eddies?** On about one river in 150, a dividing point lies within six units of a neighboring eddy too, and counts as being on both rims. That eddy then waits for the point. If one mark charts both, the notebook shows both, but the status line tells only of the first. The alternative is to count only the points whose own borders fence an eddy in.
 - **Should a searcher be told that her river was redrawn?** Of the 299,997 rivers, 56 had still points that were overlooked before there was a census. Those were redrawn, and have new, blank logbooks. The old marks are still saved, but the page says nothing of them.
 
 ## How it works
