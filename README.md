@@ -1,12 +1,13 @@
 # Where Lost Boots Go
 
-Someone dropped a boot off the bridge, and it is still circling somewhere. You have a paper map of a generated river, and a glass that shows the living water under it. Read the foam, and mark every place where it stands still. Each dividing point inks the borders that run from it, each charted eddy gives up something lost, and the finished map shows which eddy holds the boot.
+Someone dropped a boot off the bridge, and it is still circling somewhere. You have a paper map of a generated river, and a glass that shows the living water under it. Read the foam, and mark every place where it stands still. Each dividing point inks the borders that run from it, each charted eddy gives up something lost, and the finished map shows which eddy holds the boot. If the clues tell you sooner, you can fish for it.
 
 - **Move** by dragging or with the arrow keys, or click the paper to send the glass there.
 - **Zoom** with the wheel, a pinch, or + and -. 0 shows the whole map.
 - **Mark** by clicking in the glass, or press M to mark at its cross. A miss drops a leaf, which shows where that water goes.
+- **Fish** with "Cast here" in a charted eddy's entry, or press C to cast at the cross. Each cast spends a hook, which you free by marking all of a pier's or a boulder's dividing points.
 - **Hint**, or H, rings the nearest point that's left. Ask again, and the ring closes in.
-- **Another river** offers 99,999 of them, in each of three lengths. The address names the river, and the browser keeps your marks on each.
+- **Another river** offers 99,999 of them, in each of three lengths. The address names the river, and the browser keeps your marks and casts on each.
 
 It's written in Stet, whose pages are experimental. This one has been tried only in Chromium.
 
@@ -15,11 +16,16 @@ It's written in Stet, whose pages are experimental. This one has been tried only
     stet prove
     stet release        # writes the site to site/dist
 
-## Questions for the owner
+Tabs share their notebooks, with one limit. All the logbooks are saved as one value, so if two tabs save within a fraction of a second, a mark or a cast may be lost, even on different rivers.
 
-- **Is it enough that one person can search in several tabs?** All the logbooks are saved as one value. If two tabs save within a fraction of a second, one of the marks may be lost, even on different rivers. A record for each mark would prevent that, but needs a new saved format.
-- **Should one mark chart two eddies?** On about one river in 150, a dividing point lies within six units of a neighboring eddy too, and counts as being on both rims. That eddy then waits for the point. If one mark charts both, the notebook shows both, but the status line tells only of the first. The alternative is to count only the points whose own borders fence an eddy in.
-- **Should a searcher be told that her river was redrawn?** Of the 299,997 rivers, 56 had still points that were overlooked before there was a census. Those were redrawn, and have new, blank logbooks. The old marks are still saved, but the page says nothing of them.
+## Fishing
+
+- **One hook is snagged on each pier and each boulder.** Marking the last of that rock's dividing points frees it. You begin with none, and always hold those freed less those cast.
+- **A cast spends one hook,** and is neither a mark nor a miss. It's refused, at no cost, for the first of these that applies: the boot is already up, the cross isn't in a charted eddy, that eddy is crossed off, or you hold no hook.
+- **An empty cast** crosses off that eddy alone. The boot's eddy is never crossed off, and the map can be finished with every hook gone.
+- **A cast into the boot's eddy** raises the boot. The notebook keeps the points marked, empty casts, misses and hints as they stood at that cast, and the map is still there to finish.
+- **The boot is up** exactly when you've hooked it or finished the map. Until then, only clues and empty casts single out its eddy.
+- **Casts are saved with the marks.** A logbook from before there was fishing holds the hooks that its marks have earned. "Start again" sinks the boot, forgets the casts and snags every hook again.
 
 ## How it works
 
@@ -70,7 +76,9 @@ Tests of generated rivers try a few hundred of them, and not all. Page tests rea
 - Where a stream strikes or leaves a rock, a pier or a bank, that's a dividing point too, and has to be marked.
 - No border runs from a whirl, so marking one draws the circuits round it.
 - An eddy's reach and side are those of its whirl.
-- The boot's eddy is fixed when the river is made. The clues may single it out early, but the boot rises only at the last mark.
+- The boot's eddy is fixed when the river is made. The clues may single it out early, but the boot rises only when it's hooked, or at the last mark.
+- A dividing point's entry names its reach, and each eddy whose rim it's on, once that eddy's whirl is marked. One mark may chart two eddies, and the status line then tells of both.
+- The boot's flag stands where it hides no mark or eddy, and points to the boot's eddy from there.
 - A saved mark is a position in the river's list of points. A change to the generator therefore needs a new storage key.
 
 ## Stet's parts
