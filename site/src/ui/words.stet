@@ -33,19 +33,23 @@ fn is_near_miss(river: River, logbook: Logbook, place: Point) -> Bool {
 }
 
 fn about_find(river: River, mystery: Mystery, logbook: Logbook, id: Int) -> Text {
+  // A dividing point may be on two rims, and chart both eddies.
+  var news = List<Text>()
   for i, eddy in river.eddies {
     haunt = mystery.haunts[i]
     if logbook.has_charted(eddy) and (eddy.whirl == id or eddy.corners.has(id)) {
-      return "{haunt.name} is charted, and up bobs {haunt.thing.label}. {testimony(haunt)}"
-    }
-
-    if eddy.whirl == id {
+      news.push("{haunt.name} is charted, and up bobs {haunt.thing.label}. {testimony(haunt)}")
+    } else if eddy.whirl == id {
       corners = if eddy.corners.size == 1 { "point" } else { "points" }
-      return "A whirl: {haunt.name}. Now find the dividing {corners} on its rim."
+      news.push("A whirl: {haunt.name}. Now find the dividing {corners} on its rim.")
     }
   }
 
-  "A dividing point, {whereabouts(river, id)}. Nothing afloat can cross a border."
+  if news.is_empty() {
+    news.push("A dividing point, {whereabouts(river, id)}. Nothing afloat can cross a border.")
+  }
+
+  news.join(" ")
 }
 
 pub fn about_hint(river: River, id: Int) -> Text {

@@ -1,0 +1,26 @@
+import ../river/river { Choice, generate }
+
+// What the status line says of the last of these marks.
+fn news_after(choice: Choice, ids: [Int]) -> Text {
+  made = generate(choice)
+  var logbook = Logbook(), news = ""
+  for id in ids {
+    place = made.points[id].at
+    outcome = logbook.mark(made, place)
+    news = about_mark(made, Mystery(made), logbook, outcome, place)
+  }
+
+  news
+}
+
+// Points 14 and 18 are on the rims of both Otter's Ladle and The Cauldron, whose whirls are 16
+// and 17.
+const twins = Choice { number: 152, length: :medium }
+
+test "a mark that charts two eddies tells of both, and one that charts one of them doesn't" {
+  duck = "Otter’s Ladle is charted, and up bobs a rubber duck. “The boot’s whirl isn’t on the north side.”"
+  bottle = "The Cauldron is charted, and up bobs a corked bottle. “The boot doesn’t circle counterclockwise.”"
+  expect news_after(twins, [16, 17, 14, 18]) == "{duck} {bottle}"
+  expect news_after(twins, [17, 14, 18]) == bottle
+  expect news_after(twins, [17, 14, 18, 16]) == duck
+}
