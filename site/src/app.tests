@@ -16,8 +16,10 @@ test "each mark is classed, and has one entry however often it's made" {
   expect her.tallies() == ["1 of 4", "2 of 11"]
   expect her.tab.texts(css(".reaches b")) == ["3 to find", "4 to find", "5 to find"]
   expect her.tab.count(css(".chapter-whirl li")) == 1
-  expect her.tab.texts(css(".chapter-divide li"))
-    == ["1 in open water", "2 where the stream strikes a pier"]
+  expect her.tab.texts(css(".chapter-divide li")) == [
+    "1 in open water upper reach, on the rim of Widow’s Wheel",
+    "2 where the stream strikes a pier upper reach",
+  ]
 }
 
 test "running water and dry land get no entry" {
@@ -93,10 +95,10 @@ test "the last mark, and no earlier one, shows which eddy holds the boot" {
   expect her.tab.texts(css(".ending p")) == ["Found in The Slow Waltz after 1 miss and 2 hints"]
   expect her.tab.texts(css(".ruled-out b")) == ["Widow’s Wheel", "Otter’s Ladle", "The Dawdle"]
   expect her.tab.texts(css(".chapter-divide li"))[5..9] == [
-    "6 where the stream leaves the north bank",
-    "7 where the stream strikes the north bank",
-    "8 where the stream strikes a boulder",
-    "9 where the stream leaves a boulder",
+    "6 where the stream leaves the north bank middle reach, on the rim of The Dawdle",
+    "7 where the stream strikes the north bank lower reach, on the rim of The Dawdle",
+    "8 where the stream strikes a boulder lower reach",
+    "9 where the stream leaves a boulder lower reach",
   ]
 
   // The glass goes to the boot by itself.

@@ -78,7 +78,7 @@ li { margin: 0 }
 .thing { width: 2rem; stroke: var(--ink); stroke-width: 1.2; stroke-linejoin: round; stroke-linecap: round }
 .lines { display: grid; flex: 1; line-height: 1.25 }
 .heading { display: flex; align-items: baseline; justify-content: space-between }
-.traits, .verdict { color: var(--faded-ink); font-size: 0.78rem }
+.traits, .bearings, .verdict { color: var(--faded-ink); font-size: 0.78rem }
 .ruled-out b { font-weight: 400; text-decoration: line-through var(--red-ink) }
 .clue { color: var(--red-ink); font-size: 0.92rem }
 

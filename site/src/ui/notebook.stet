@@ -36,7 +36,12 @@ pub view Notebook() {
         <li>
           <button class="plain entry" on.click={moves.visit(id)}>
             <span class="tag">"{position + 1}"</span>
-            <span>{words.whereabouts(game.river, id)}</span>
+            <span class="lines">
+              <span>{words.whereabouts(game.river, id)}</span>
+              <small class="bearings">
+                {words.bearings(game.river, game.mystery, game.logbook, id)}
+              </small>
+            </span>
           </button>
         </li>
       }

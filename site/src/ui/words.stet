@@ -5,6 +5,7 @@ import ../search/hint
 import ../search/logbook { Logbook, Outcome }
 import ../search/mystery { Haunt, Mystery }
 import ../search/things { excuse }
+import ../search/traits { reach_of }
 
 pub const welcome = "Drag the map under the glass. Click where the foam stands still: the eye of a whirl, or where a stream divides."
 
@@ -83,4 +84,18 @@ pub fn whereabouts(river: River, id: Int) -> Text {
   }
 
   "where the stream {verb} {name}"
+}
+
+// A dividing point's reach, and the eddies whose rims it's on. An eddy has no name until its whirl
+// is marked.
+pub fn bearings(river: River, mystery: Mystery, logbook: Logbook, id: Int) -> Text {
+  var names = List<Text>()
+  for i, eddy in river.eddies {
+    if eddy.corners.has(id) and logbook.has(eddy.whirl) { names.push(mystery.haunts[i].name) }
+  }
+
+  reach = reach_of(river.current, river.points[id].at).label
+  if names.is_empty() { return reach }
+  rims = if names.size == 1 { "rim" } else { "rims" }
+  "{reach}, on the {rims} of {names.join(" and ")}"
 }

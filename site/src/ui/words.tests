@@ -24,3 +24,21 @@ test "a mark that charts two eddies tells of both, and one that charts one of th
   expect news_after(twins, [17, 14, 18]) == bottle
   expect news_after(twins, [17, 14, 18, 16]) == duck
 }
+
+test "a dividing point names its reach, and each eddy on whose rim it is once that whirl is marked" {
+  made = generate(twins)
+  var logbook = Logbook()
+  for (id, expected) in [
+    (14, "middle reach"),
+    (13, "middle reach"),
+    (17, "middle reach, on the rim of The Cauldron"),
+    (16, "middle reach, on the rims of Otter’s Ladle and The Cauldron"),
+  ] {
+    logbook.record(:found(id))
+    expect bearings(made, Mystery(made), logbook, 14) == expected
+  }
+
+  // The reach is the point's own, though both whirls are in the middle one.
+  expect bearings(made, Mystery(made), logbook, 18)
+    == "lower reach, on the rims of Otter’s Ladle and The Cauldron"
+}
