@@ -31,6 +31,15 @@ pub fn begin_picture(pen: Pen, camera: Camera) {
   pen.line_join = :round
 }
 
+// Draws about the origin, which is put at a place on the river.
+pub fn enlarged(pen: Pen, at: Point, size: F64, draw: fn()) {
+  pen.save()
+  pen.translate(at.x, at.y)
+  pen.scale(size, size)
+  draw()
+  pen.restore()
+}
+
 pub fn fill(pen: Pen, path: Path2D, color: Str) {
   pen.fill_style = color
   pen.fill(path, :nonzero)

@@ -1,14 +1,18 @@
 // The lost things, and the names of their eddies.
 import browser
-import ../river/eddy { Eddy }
 import ../river/point { Point }
 import ../river/river { River }
 import ../search/camera { Camera }
 import ../search/flotsam { Flotsam }
 import ../search/inking { Inking }
+import ../search/labels {
+  Flag, arrow_half_width, half_cloth, name_center, name_half_width, name_height,
+}
 import ../search/mystery { Mystery }
 import ../search/things { Thing, details, outline }
-import ./drawing { Pen, circle, fill, ink, letter, line, paper, polygon, red_ink, stroke }
+import ./drawing {
+  Pen, circle, enlarged, fill, ink, letter, line, paper, polygon, rectangle, red_ink, stroke,
+}
 import ./glass
 
 // A thing is a shadow under the glass until its eddy is charted. The boot lies too deep even for
@@ -66,46 +70,37 @@ pub fn paint_names(pen: Pen, river: River, mystery: Mystery, inking: Inking, cam
   for i, eddy in river.eddies {
     // The flag has the name of the boot's eddy.
     if i == mystery.hiding_place and inking.of_river(river) > 0.0 { continue }
-    beside_eddy(pen, river, eddy, inking, camera, side => {
-      paint_label(pen, mystery.haunts[i].name, Point(0.0, 16.0 * side))
+    name = mystery.haunts[i].name
+    half = Point(name_half_width(name), 0.0)
+    enlarged(pen, name_center(river, eddy, camera), camera.symbol_size(), () => {
+      pen.global_alpha = min(inking.of_point(eddy.whirl) * 6.0, 1.0)
+      stroke(pen, line([Point {} - half, half]), "rgb(251 246 231 / 0.88)", name_height)
+      letter(pen, name, Point {}, "italic 15px")
     })
   }
 }
 
-// Says which eddy holds the boot, once the map is finished.
-pub fn paint_answer(pen: Pen, river: River, mystery: Mystery, inking: Inking, camera: Camera) {
-  if inking.of_river(river) > 0.0 {
-    beside_eddy(pen, river, river.eddies[mystery.hiding_place], inking, camera, side => {
-      paint_flag(pen, mystery.haunts[mystery.hiding_place].name, side)
-    })
-  }
+// Points from the flag to the boot's eddy.
+pub fn paint_pole(pen: Pen, flag: Flag) {
+  tip = (flag.tip - flag.center) / flag.size
+  way = tip / tip.length()
+  (neck, barb) = (tip - way * 10.0, way.turned() * arrow_half_width)
+  arrowhead = polygon([tip, neck + barb, neck - barb])
+  enlarged(pen, flag.center, flag.size, () => {
+    stroke(pen, line([Point {}, neck]), paper, 5.0)
+    stroke(pen, arrowhead, paper, 2.4)
+    stroke(pen, line([Point {}, neck]), red_ink, 2.6)
+    fill(pen, arrowhead, red_ink)
+  })
 }
 
-// Draws about a point of the rim, on the side that's away from the numbered corners. `draw` is
-// given -1 for the north side, and 1 for the south.
-fn beside_eddy(pen: Pen, river: River, eddy: Eddy, inking: Inking, camera: Camera, draw: fn(F64)) {
-  side = if river.points[eddy.corners[0]].at.y < eddy.center.y { 1.0 } else { -1.0 }
-  edge = eddy.rim.points.max_by(point => point.y * side) else panic("an eddy has no rim")
-  size = 1.0 / camera.scale.pow(0.7)
-  pen.save()
-  pen.translate(edge.x, edge.y)
-  pen.scale(size, size)
-  pen.global_alpha = min(inking.of_point(eddy.whirl) * 6.0, 1.0)
-  draw(side)
-  pen.restore()
-}
-
-fn paint_label(pen: Pen, name: Str, at: Point) {
-  half = Point(F64(name.char_count()) * 3.4, 0.0)
-  stroke(pen, line([at - half, at + half]), "rgb(251 246 231 / 0.88)", 20.0)
-  letter(pen, name, at, "italic 15px")
-}
-
-fn paint_flag(pen: Pen, name: Str, side: F64) {
-  corners = [(0, 2), (9, 14), (78, 14), (78, 66), (-78, 66), (-78, 14), (-9, 14)]
-  flag = polygon(corners.map(((x, y)) => Point(F64(x), F64(y) * side)))
-  fill(pen, flag, red_ink)
-  stroke(pen, flag, paper, 1.5)
-  letter(pen, "The boot is here", Point(0.0, 40.0 * side - 9.0), "bold 17px", color: paper)
-  letter(pen, name, Point(0.0, 40.0 * side + 11.0), "italic 15px", color: paper)
+pub fn paint_cloth(pen: Pen, flag: Flag, mystery: Mystery) {
+  name = mystery.haunts[mystery.hiding_place].name
+  cloth = rectangle(-half_cloth.x, -half_cloth.y, half_cloth.x, half_cloth.y)
+  enlarged(pen, flag.center, flag.size, () => {
+    fill(pen, cloth, red_ink)
+    stroke(pen, cloth, paper, 1.5)
+    letter(pen, "The boot is here", Point(0.0, -9.0), "bold 17px", color: paper)
+    letter(pen, name, Point(0.0, 11.0), "italic 15px", color: paper)
+  })
 }

@@ -1,5 +1,6 @@
-import test_tabs { TestColor, css, wait }
+import test_tabs { BoundingBox, TestColor, css, wait }
 import ../river/river { Choice, generate }
+import ../search/labels { place_flag }
 import ../searcher { arrive }
 
 with test_tabs
@@ -24,15 +25,28 @@ fn expect_clear_flag(choice: Choice, window: (Int, Int)) {
   }
 
   camera = Camera { ..wide, scale: wide.farthest_scale(made.current.length) }
-  home = made.eddies[Mystery(made).hiding_place]
-  side = if made.points[home.corners[0]].at.y < home.center.y { 1.0 } else { -1.0 }
-  tip = camera.pixel_of(home.rim.points.max_by(point => point.y * side) else panic("no rim"))
-  for row in [19.0, 62.0] {
+  flag = place_flag(made, Mystery(made), camera)
+  for row in [-21.0, 22.0] {
     for column in -66..=66 by 2 {
-      pixel = tip + Point(F64(column), row * side) * camera.scale.pow(0.3)
+      pixel = camera.pixel_of(flag.center + Point(F64(column), row) * flag.size)
       expect her.tab.color_at(css("#water"), pixel.x, pixel.y) == flag_red
     }
   }
+
+  // The arrowhead is painted, and there's no red on any whirl's pin.
+  pole = flag.center - flag.tip
+  arrow = camera.pixel_of(flag.tip + pole * (8.0 * flag.size / pole.length()))
+  expect her.tab.color_at(css("#water"), arrow.x, arrow.y) == flag_red
+  for eddy in made.eddies {
+    pixel = camera.pixel_of(eddy.center)
+    expect her.tab.color_at(css("#water"), pixel.x, pixel.y) != flag_red
+  }
+
+  // Nor does the status line or a button lie over it.
+  corner = camera.pixel_of(flag.center - half_cloth * flag.size)
+  size = half_cloth * (2.0 * flag.size * camera.scale)
+  cloth = BoundingBox { x: corner.x, y: corner.y, width: size.x, height: size.y }
+  expect not her.tab.bounding_boxes(css(".message, .stage button")).any(it => it.overlaps(cloth))
 }
 
 test "on a phone, the boot's flag isn't hidden under other eddies' names and marks" {
@@ -43,5 +57,11 @@ test "on a phone, the boot's flag isn't hidden under other eddies' names and mar
 test "nothing is painted over the boot's flag, on any length of river or size of window" {
   set_time_limit(120s)
   choice = Choice { number: 2, length: each(:short, :medium, :long) }
+  expect_clear_flag(choice, each((390, 800), (1280, 800)))
+}
+
+test "the flag stands clear on two crowded rivers, in a desktop window and on a phone" {
+  set_time_limit(240s)
+  choice = each(Choice { number: 152, length: :medium }, Choice { number: 4242, length: :long })
   expect_clear_flag(choice, each((390, 800), (1280, 800)))
 }

@@ -106,7 +106,7 @@ fn pin(pen: Pen, at: Point, progress: F64, camera: Camera, draw: fn()) {
     stroke(pen, circle(Point {}, 70.0 * ripple.sqrt()), "rgb(251 214 110 / {1.0 - ripple})", 3.0)
   }
 
-  size = min(progress * 20.0, 1.0) / camera.scale.pow(0.7)
+  size = min(progress * 20.0, 1.0) * camera.symbol_size()
   pen.scale(size, size)
   draw()
   pen.restore()

@@ -46,6 +46,13 @@ pub fn Camera.farthest_scale(self, river_length: F64) -> F64 {
   min(@size.x / (river_length + 140.0), @size.y / (2.0 * map_half_height + 260.0))
 }
 
+pub fn Camera.can_zoom_out(self, river_length: F64) -> Bool {
+  @scale > 1.02 * @farthest_scale(river_length)
+}
+
+// Pins and names shrink more slowly than the map does, so that they stay legible at any zoom.
+pub fn Camera.symbol_size(self) -> F64 { 1.0 / @scale.pow(0.7) }
+
 // What was under the gesture stays under it, unless that would take the glass off the map.
 pub fn Camera.follow(edit self, motion: Motion, river_length: F64) {
   pixel = Point(motion.x, motion.y)

@@ -16,8 +16,13 @@ import ../search/camera { Camera }
 import ../search/flotsam { Flotsam }
 import ../search/foam { Foam }
 import ../search/inking { Inking }
+import ../search/labels { place_flag }
 import ./game
 import ./viewpoint
+
+// The flag's place is looked for again when she zooms, but not when she pans.
+live lens = Camera { center: Point {}, scale: viewpoint.camera.scale, size: viewpoint.camera.size }
+live flag = place_flag(game.river, game.mystery, @lens)
 
 pub fn run(canvas: HTMLCanvasElement) {
   land = document.element("canvas#land").get_context("2d") else return
@@ -88,8 +93,10 @@ fn paint_water(pen: Pen, foam: Foam, flotsam: Flotsam, inking: Inking) {
   glass.paint_rim(pen, camera)
   finds.paint_names(pen, game.river, game.mystery, inking, camera)
   if game.hint is some(hint) { aids.paint_hint(pen, hint, game.river) }
-  paint_marks(pen, game.river, game.logbook, inking, camera)
 
-  // This comes last, since names and marks crowd together when the map is seen whole.
-  finds.paint_answer(pen, game.river, game.mystery, inking, camera)
+  // On a small screen, pins may hem the boot's eddy in. The pole then passes behind one.
+  is_flying = inking.of_river(game.river) > 0.0
+  if is_flying { finds.paint_pole(pen, @flag) }
+  paint_marks(pen, game.river, game.logbook, inking, camera)
+  if is_flying { finds.paint_cloth(pen, @flag, game.mystery) }
 }

@@ -13,7 +13,7 @@ var goal: Camera? = none
 pub live aim = @goal?.center else @camera.center
 
 pub live can_zoom_in = @camera.scale < closest_scale
-pub live can_zoom_out = @camera.scale > 1.02 * @camera.farthest_scale(game.river.current.length)
+pub live can_zoom_out = @camera.can_zoom_out(game.river.current.length)
 
 pub fn resize(size: Point) { @camera.size = Point(max(size.x, 100.0), max(size.y, 100.0)) }
 
