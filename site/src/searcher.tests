@@ -4,6 +4,7 @@ import ./river/point { Point }
 
 // Places on the first river.
 pub const pier_nose = Point(257.0, -96.0)
+pub const pier_tail = Point(403.0, -58.0)
 pub const first_divide = Point(574.0, -157.0)
 pub const first_whirl = Point(582.0, -62.0)
 pub const running_water = Point(480.0, -260.0)
@@ -54,6 +55,8 @@ pub fn Searcher.mark(edit self, place: Point) {
 pub fn Searcher.message(self) -> Text { @tab.texts(css(".message"))[0] }
 
 pub fn Searcher.tallies(self) -> List<Text> { @tab.texts(css(".chapter h2 span")) }
+
+pub fn Searcher.hooks(self) -> Text { @tab.texts(css(".hooks"))[0] }
 
 pub fn Searcher.color_of(self, canvas: Str, place: Point) -> TestColor {
   pixel = @pixel_of(place)

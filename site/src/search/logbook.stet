@@ -128,6 +128,36 @@ pub fn Logbook.has_charted(self, eddy: Eddy) -> Bool {
   @has(eddy.whirl) and eddy.corners.all(corner => @has(corner))
 }
 
+// One hook is snagged on each rock, until the last of that rock's dividing points is marked.
+pub fn Logbook.has_freed(self, river: River, rock: Int) -> Bool {
+  claim result
+    == (river.points.any(point => point.shore == :rock(rock)) and every id, point in river.points {
+      if point.shore == :rock(rock) { @entries.has(id) }
+    })
+
+  var has_points = false
+  for id, point in river.points {
+    if point.shore != :rock(rock) { continue }
+    if not @has(id) { return false }
+    has_points = true
+  }
+
+  has_points
+}
+
+// Hooks aren't saved, but counted from the marks, so marking a point again can't earn another.
+pub fn Logbook.hooks_freed(self, river: River) -> Int {
+  claim result == range_list(0, river.current.rocks.size).count(rock => @has_freed(river, rock))
+  claim if @entries.is_empty() { result == 0 }
+
+  var count = 0
+  for rock in 0..river.current.rocks.size {
+    if @has_freed(river, rock) { count += 1 }
+  }
+
+  count
+}
+
 pub fn Logbook.has_finished(self, river: River) -> Bool {
   claim result == every id in 0..river.points.size { @entries.has(id) }
   claim if @entries.is_empty() { not result }

@@ -67,3 +67,20 @@ test "an eddy needs its whirl and all of its corners" {
 
 expect json.try_decode<Logbook>(`{"entries":[4,2]}`) == Logbook { entries: [4, 2] }
 expect json.try_decode<Logbook>(`{"entries":[4,4]}`) is none
+
+test "on any river, each rock gives one hook, at the last of its own points" (choice: Choice) {
+  made = river.generate(choice)
+  var logbook = Logbook()
+  for index, rock in made.current.rocks {
+    // This finds the rock's points by where they are, and not by what they say of their shore.
+    for point in made.points.filter(it => rock.shape.spread(it.at).value < 1.01) {
+      expect logbook.hooks_freed(made) == index
+      _ = logbook.mark(made, point.at)
+    }
+
+    expect logbook.hooks_freed(made) == index + 1
+  }
+
+  for point in made.points { _ = logbook.mark(made, point.at) }
+  expect logbook.hooks_freed(made) == made.current.rocks.size
+}

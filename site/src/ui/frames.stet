@@ -9,6 +9,7 @@ import ../paint/chart
 import ../paint/drawing { Pen, begin_picture }
 import ../paint/finds
 import ../paint/glass
+import ../paint/hooks
 import ../paint/scenery { Scenery }
 import ../paint/survey as surveys { Survey, paint_marks }
 import ../river/point { Point }
@@ -91,6 +92,7 @@ fn paint_water(pen: Pen, foam: Foam, flotsam: Flotsam, inking: Inking) {
   finds.paint_things(pen, game.river, game.mystery, flotsam, inking, camera)
   bridge.paint(pen, game.river.current, camera)
   glass.paint_rim(pen, camera)
+  hooks.paint_snagged(pen, game.river, game.logbook, camera)
   finds.paint_names(pen, game.river, game.mystery, inking, camera)
   if game.hint is some(hint) { aids.paint_hint(pen, hint, game.river) }
 

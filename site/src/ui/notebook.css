@@ -26,6 +26,9 @@ h1 .thing { display: block; rotate: 14deg }
 .reaches button:hover { background: #ccdacd }
 .reaches button.done { background: var(--paper); color: var(--faded-ink) }
 
+.hooks { display: flex; align-items: center; gap: 0.3rem; margin: 0.7rem 0 0; font-weight: 700 }
+.hook { flex: none; width: 1.4em; height: 1.4em; fill: none; stroke-width: 3; stroke-linecap: round; stroke-linejoin: round }
+
 .ending {
   display: grid;
   grid-template-columns: auto 1fr;

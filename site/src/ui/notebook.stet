@@ -1,4 +1,5 @@
 // The searcher's notebook, which has one entry for each point that she has marked.
+import ../paint/hooks
 import ../paint/survey { hue_of }
 import ../river/winding { Kind }
 import ../search/things { Thing, details, outline }
@@ -20,6 +21,7 @@ pub view Notebook() {
         </p>
         <Reaches/>
       }
+      <p class="hooks"><Hook/>"{game.hooks_held.with_noun("hook", "hooks")} in hand"</p>
     </header>
     <Chapter kind={:whirl} title="Whirls" advice="Foam goes round and round a whirl. Mark its eye.">
       for id in game.logbook.entries_of(game.river, :whirl) {
@@ -126,6 +128,12 @@ view Picture(thing: Thing) {
   <svg class="thing" viewBox="-17 -17 34 34" role="img" aria-label={thing.label}>
     <path d={outline(thing)} fill={thing.color}/>
     <path d={details(thing)} fill="none"/>
+  </svg>
+}
+
+view Hook() {
+  <svg class="hook" viewBox="-17 -17 34 34" aria-hidden="true">
+    <path d={hooks.outline} stroke={hooks.steel}/>
   </svg>
 }
 

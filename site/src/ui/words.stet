@@ -1,4 +1,5 @@
 // What the page says about the things that are found.
+import ../river/current { Rock }
 import ../river/point { Point }
 import ../river/river { River, mark_reach }
 import ../search/hint
@@ -50,6 +51,10 @@ fn about_find(river: River, mystery: Mystery, logbook: Logbook, id: Int) -> Text
     news.push("A dividing point, {whereabouts(river, id)}. Nothing afloat can cross a border.")
   }
 
+  if river.points[id].shore is some(:rock(rock)) and logbook.has_freed(river, rock) {
+    news.push("That frees the hook that was snagged on the {noun_for(river.current.rocks[rock])}.")
+  }
+
   news.join(" ")
 }
 
@@ -78,12 +83,16 @@ pub fn whereabouts(river: River, id: Int) -> Text {
   verb = if borders.all(border => border.is_outgoing) { "leaves" } else { "strikes" }
   shore = river.points[id].shore else return "in open water"
   name = match shore {
-    :rock(index) => if river.current.rocks[index].is_pier { "a pier" } else { "a boulder" }
+    :rock(index) => "a {noun_for(river.current.rocks[index])}"
     :north_bank => "the north bank"
     :south_bank => "the south bank"
   }
 
   "where the stream {verb} {name}"
+}
+
+fn noun_for(rock: Rock) -> Str {
+  if rock.is_pier { "pier" } else { "boulder" }
 }
 
 // A dividing point's reach, and the eddies whose rims it's on. An eddy has no name until its whirl

@@ -42,3 +42,11 @@ test "a dividing point names its reach, and each eddy on whose rim it is once th
   expect bearings(made, Mystery(made), logbook, 18)
     == "lower reach, on the rims of Otter’s Ladle and The Cauldron"
 }
+
+test "the last of a rock's points, and no other, says that its hook is free" {
+  expect news_after(Choice {}, [12])
+    == "A dividing point, where the stream leaves a boulder. Nothing afloat can cross a border."
+  expect news_after(Choice {}, [12, 11])
+    .ends_with("That frees the hook that was snagged on the boulder.")
+  expect news_after(Choice {}, [12, 11, 11]) == "That one is already in your notebook."
+}
