@@ -83,6 +83,11 @@ pub type River {
     every earlier in 0..later { @eddies[earlier].whirl != @eddies[later].whirl }
   }
 
+// The position in `eddies` of the one whose rim encloses the place.
+pub fn River.eddy_at(self, place: Point) -> Int? {
+  @eddies.find_where(found => found.rim.encloses(place))
+}
+
 // The point is on the map, with some water showing between it and the bridge.
 spec fn is_in_sight(current: Current, at: Point) -> Bool {
   0.0 <= at.x <= current.length

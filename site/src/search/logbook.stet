@@ -8,10 +8,15 @@ import ./traits { Trait, reach_of }
 
 pub type Outcome = found(id: Int) | found_before(id: Int) | running_water | dry_land
 
+// `eddy` is a position in `river.eddies`, and the rest is how the search stood. Whether the cast was
+// empty isn't saved, so a logbook can never disagree with its river about where the boot is.
+pub data Cast { eddy: Int, marked: Int, misses: u32, hints: u32 }
+
 pub type Logbook {
   pub readonly entries: List<Int> = [],
   pub readonly misses: u32 = 0,
   pub readonly hints: u32 = 0,
+  pub readonly casts: List<Cast> = [],
 }
   // Each point has one entry, however often it's marked.
   // allow(slow-guard): A river has only a few dozen points.
@@ -98,6 +103,15 @@ pub fn Logbook.record(edit self, outcome: Outcome) {
 
 pub fn Logbook.record_hint(edit self) { @hints += 1 }
 
+pub fn Logbook.record_cast(edit self, river: River, eddy: Int) {
+  proved require @hooks_held(river) > 0
+
+  marked = @entries.count(id => 0 <= id < river.points.size)
+  @casts.push(Cast { eddy, marked, misses: @misses, hints: @hints })
+}
+
+pub fn Logbook.has_cast_into(self, eddy: Int) -> Bool { @casts.any(it => it.eddy == eddy) }
+
 pub fn Logbook.has(self, id: Int) -> Bool { @entries.has(id) }
 
 // In the order that they were marked. A saved id that the river doesn't have is left out.
@@ -157,6 +171,9 @@ pub fn Logbook.hooks_freed(self, river: River) -> Int {
 
   count
 }
+
+// Only a save that was damaged, or written by hand, has more casts than hooks.
+pub fn Logbook.hooks_held(self, river: River) -> Int { max(@hooks_freed(river) - @casts.size, 0) }
 
 pub fn Logbook.has_finished(self, river: River) -> Bool {
   claim result == every id in 0..river.points.size { @entries.has(id) }

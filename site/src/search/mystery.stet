@@ -66,11 +66,17 @@ fn weakest_clue(candidates: [Trait], truth: [Trait], profiles: [List<Trait>]) ->
   candidates.filter(it => not truth.has(it)).min_by(it => profiles.count(other => other.has(it)))
 }
 
-// A lost thing gives its clue once its eddy is charted.
+pub fn Mystery.came_up_empty(self, index: Int, logbook: Logbook) -> Bool {
+  index != @hiding_place and logbook.has_cast_into(index)
+}
+
+// An eddy is crossed off by an empty cast, or by a clue. A lost thing gives its clue once its own eddy
+// is charted.
 pub fn Mystery.is_ruled_out(self, index: Int, river: River, logbook: Logbook) -> Bool {
   // The notebook never crosses off the eddy that has the boot.
   claim if index == @hiding_place { not result }
 
+  if @came_up_empty(index, logbook) { return true }
   for i, witness in @haunts {
     clue = witness.clue else continue
     if logbook.has_charted(river.eddies[i]) and @haunts[index].traits.has(clue) { return true }

@@ -24,7 +24,7 @@ live edition = if @river.is_redrawn { "-redrawn" } else { "" }
 live title = "{address.choice.number}-{address.choice.length.name}{@edition}"
 pub live logbook: Logbook = @shelf.value.get(@title) else Logbook()
 pub live is_finished = @logbook.has_finished(@river)
-pub live hooks_held = @logbook.hooks_freed(@river)
+pub live hooks_held = @logbook.hooks_held(@river)
 
 pub var message: Text = words.welcome
 pub var leaves: List<Speck> = []

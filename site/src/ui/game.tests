@@ -32,7 +32,7 @@ test "marks are saved where they outlast a crash, along with those from an earli
   wait(500ms)
   her.click(first_whirl)
   expect her.tab.stored(:unsent, "logbooks")
-    == `{"1-short":{"entries":[0,5],"misses":0,"hints":0},"2-long":{"entries":[3],"misses":0,"hints":0}}`
+    == `{"1-short":{"entries":[0,5],"misses":0,"hints":0,"casts":[]},"2-long":{"entries":[3],"misses":0,"hints":0,"casts":[]}}`
 
   // Once they're rubbed out, the earlier ones don't come back.
   her.tab.click("Start again")

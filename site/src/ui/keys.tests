@@ -57,6 +57,6 @@ test "each key that the notebook counts is counted once, however long it's held"
   for (key, misses, hints) in [("m", 1, 0), ("enter", 2, 0), ("h", 2, 1)] {
     hold(her, key)
     expect her.tab.stored(:unsent, "logbooks")
-      == "\{\"1-short\":\{\"entries\":[],\"misses\":{misses},\"hints\":{hints}}}"
+      == "\{\"1-short\":\{\"entries\":[],\"misses\":{misses},\"hints\":{hints},\"casts\":[]}}"
   }
 }

@@ -1,0 +1,43 @@
+// Casting for the boot.
+import ../river/point { Point }
+import ../river/river { River }
+import ./logbook { Logbook }
+import ./mystery { Mystery }
+
+pub type Refusal = boot_is_up | not_charted | crossed_off | no_hook
+
+// `eddy` is a position in `river.eddies`.
+pub type Haul = refused(Refusal) | empty(eddy: Int) | boot
+
+// How the search stood when the boot was hooked.
+pub data Catch { marked: Int, empty_casts: Int, misses: u32, hints: u32 }
+
+pub fn catch_in(mystery: Mystery, logbook: Logbook) -> Catch? {
+  claim (result is not none) == logbook.has_cast_into(mystery.hiding_place)
+
+  position = try logbook.casts.find_where(it => it.eddy == mystery.hiding_place)
+  lucky = logbook.casts[position]
+  Catch { marked: lucky.marked, empty_casts: position, misses: lucky.misses, hints: lucky.hints }
+}
+
+pub fn is_boot_up(river: River, mystery: Mystery, logbook: Logbook) -> Bool {
+  logbook.has_cast_into(mystery.hiding_place) or logbook.has_finished(river)
+}
+
+// Says why she can't cast into this eddy, if she can't. Open water is none.
+pub fn refusal(river: River, mystery: Mystery, logbook: Logbook, eddy: Int?) -> Refusal? {
+  if is_boot_up(river, mystery, logbook) { return :boot_is_up }
+  index = eddy else return :not_charted
+  if not logbook.has_charted(river.eddies[index]) { return :not_charted }
+  if mystery.is_ruled_out(index, river, logbook) { return :crossed_off }
+  if logbook.hooks_held(river) == 0 { return :no_hook }
+  none
+}
+
+pub fn cast(edit logbook: Logbook, river: River, mystery: Mystery, place: Point) -> Haul {
+  target = river.eddy_at(place)
+  if refusal(river, mystery, logbook, target) is some(reason) { return :refused(reason) }
+  eddy = target else panic("a cast into open water wasn't refused")
+  logbook.record_cast(river, eddy)
+  if eddy == mystery.hiding_place { :boot } else { :empty(eddy) }
+}
