@@ -1,7 +1,8 @@
 // Fishing for the boot on the page, from freeing a hook to starting again.
 import test_tabs { TestColor, css, wait }
 import ./river/point { Point }
-import ./searcher { Searcher, arrive, pier_nose, pier_tail }
+import ./river/river { Choice, generate }
+import ./searcher { Searcher, arrive, first_whirl, pier_nose, pier_tail, running_water }
 
 with test_tabs
 
@@ -36,4 +37,175 @@ test "a pier's last point frees its hook, once" {
   her.mark(pier_tail)
   her.tab.reload()
   expect her.hooks() == "1 hook in hand"
+}
+
+const ladle_whirl = Point(886.0, 152.0)
+const waltz_whirl = Point(1651.0, 135.0)
+
+// A logbook in which she has cast the north pier's hook into Otter's Ladle, and one in which she
+// has gone on to hook the boot with the south pier's.
+const empty_cast = `{"eddy":1,"marked":4,"misses":0,"hints":0}`
+const after_empty_cast = `{"entries":[0,2,6,7],"casts":[` + empty_cast + `]}`
+
+const after_catch = `{"entries":[0,2,6,7,14,13,1,3],"casts":[`
+  + empty_cast
+  + `,{"eddy":3,"marked":8,"misses":0,"hints":0}]}`
+
+const catch_figures =
+  "Hooked in The Slow Waltz with 8 of 15 points marked, after 1 empty cast, 0 misses and 0 hints"
+
+fn come_back_to(logbook: Str) -> Searcher {
+  her = arrive()
+  her.keep(logbook)
+  her.tab.reload()
+  wait(500ms)
+  her
+}
+
+// Saves the first river's logbook, as another tab would.
+fn Searcher.keep(self, logbook: Str, is_heard: Bool = true) {
+  @tab.store(:unsent, "logbooks", `{"1-short":` + logbook + `}`, is_heard: is_heard)
+}
+
+fn Searcher.mark_points(edit self, ids: [Int], choice: Choice = Choice {}) {
+  points = generate(choice).points
+  for id in ids { @mark(points[id].at) }
+}
+
+// Returns what the status line then says.
+fn Searcher.cast_at(edit self, place: Point) -> Text {
+  if place != @center { @drag_to(place) }
+  @hold("c")
+  @message()
+}
+
+fn Searcher.ending(self) -> List<Text> { @tab.texts(css(".ending p")) }
+
+fn Searcher.crossed_off(self) -> List<Text> { @tab.texts(css(".ruled-out b")) }
+
+test "a cast needs a charted eddy, is made once, and crosses the eddy off if it's empty" {
+  set_time_limit(240s)
+  var her = come_back_to(`{"entries":[0,2]}`)
+  him = arrive()
+  in_the_open = her.cast_at(running_water)
+  expect in_the_open.starts_with("The cross isn’t in a charted eddy.")
+  her.mark(ladle_whirl)
+  expect her.cast_at(ladle_whirl) == in_the_open and not her.tab.is_visible("Cast here")
+  her.mark_points([7])
+  expect her.tab.texts(css(".bearings"))[2] == "middle reach, on the rim of Otter’s Ladle"
+  expect her.tab.is_visible("Cast here") and her.hooks() == "1 hook in hand"
+  expect her.cast_at(ladle_whirl) == "The hook comes up empty. The boot isn’t in Otter’s Ladle."
+  expect her.hooks() == "0 hooks in hand" and her.crossed_off() == ["Otter’s Ladle"]
+  expect her.tab.texts(css(".chapter-whirl li"))[0].ends_with("The hook came up empty.")
+  expect her.cast_at(ladle_whirl).starts_with("That eddy is crossed off")
+  expect her.tab.stored(:unsent, "logbooks")
+    == `{"1-short":{"entries":[0,2,6,7],"misses":0,"hints":0,"casts":[` + empty_cast + `]}}`
+  wait(500ms)
+  expect him.tab.texts(css(".notebook")) == her.tab.texts(css(".notebook"))
+}
+
+test "with another hook, a cast from the notebook hooks the boot" {
+  set_time_limit(240s)
+  var her = come_back_to(after_empty_cast)
+  her.mark_points([14, 13])
+  expect not her.tab.is_visible("Cast here")
+  expect her.cast_at(waltz_whirl).starts_with("You hold no hook.")
+  her.mark_points([1, 3])
+  her.tab.click("Cast here")
+  expect her.message().starts_with("You’ve hooked the boot, in The Slow Waltz!")
+  expect her.ending() == [catch_figures] and her.hooks() == "0 hooks in hand"
+  expect her.tab.texts(css(".reaches b")) == ["2 to find", "2 to find", "3 to find"]
+}
+
+test "once the boot is hooked the search goes on, but casts and figures don't" {
+  set_time_limit(240s)
+  var her = come_back_to(after_catch)
+  expect her.message().starts_with("You’ve hooked the boot")
+  her.mark(running_water)
+  her.tab.click("Hint")
+  expect her.message() == "There’s a dividing point inside the ring, in open water."
+  her.tab.reload()
+  wait(500ms)
+  her.mark_points([11, 12])
+  expect her.hooks() == "1 hook in hand" and not her.tab.is_visible("Cast here")
+  for place in [waltz_whirl, ladle_whirl, running_water] {
+    expect her.cast_at(place).starts_with("The boot is already up")
+  }
+
+  her.mark_points([4, 5, 8, 9, 10])
+  expect her.message().starts_with("The map is finished.") and her.ending() == [catch_figures]
+  her.tab.reload()
+  expect her.ending() == [catch_figures] and her.hooks() == "1 hook in hand"
+}
+
+test "starting again forgets the casts, and snags every hook again" {
+  set_time_limit(240s)
+  var her = come_back_to(after_catch)
+  her.tab.click("Start again")
+  her.tab.click("Rub them out")
+  expect her.message().starts_with("Drag the map") and her.ending().is_empty()
+  expect her.hooks() == "0 hooks in hand" and her.snagged_hooks() == [true, true, true]
+  her.mark(ladle_whirl)
+  expect her.tallies()[0] == "1 of 4" and her.crossed_off().is_empty()
+}
+
+test "a logbook from before there was fishing has its hooks, and can end as it always did" {
+  set_time_limit(240s)
+  var her = come_back_to(`{"entries":[0,1,2,3,4,5],"misses":2,"hints":1}`)
+  expect her.tab.count(css(".entry")) == 6 and her.hooks() == "2 hooks in hand"
+  expect her.cast_at(first_whirl).starts_with("That eddy is crossed off")
+  expect her.hooks() == "2 hooks in hand" and not her.tab.is_visible("Cast here")
+  her.mark_points([6, 7, 8, 9, 10, 11, 12, 13, 14])
+  expect her.ending() == ["Found in The Slow Waltz after 2 misses and 1 hint"]
+}
+
+test "a map that's finished without hooking the boot gives its empty casts" {
+  set_time_limit(120s)
+  her = come_back_to(after_empty_cast.replace("0,2,6,7", "0,1,2,3,4,5,6,7,8,9,10,11,12,13,14"))
+  expect her.ending() == ["Found in The Slow Waltz after 1 empty cast, 0 misses and 0 hints"]
+  expect not her.tab.is_visible("Cast here")
+}
+
+test "a cast tells apart two eddies that share their dividing points" {
+  set_time_limit(240s)
+  twins = Choice { number: 152, length: :medium }
+  var her = arrive(address: "/?river=152&length=medium")
+  her.mark_points([0, 2, 16, 17, 14], choice: twins)
+  expect her.tab.texts(css(".bearings"))[2]
+    == "middle reach, on the rims of Otter’s Ladle and The Cauldron"
+  her.mark_points([18], choice: twins)
+  expect her.message().contains("a rubber duck") and her.message().contains("a corked bottle")
+  expect her.cast_at(Point(1808.0, 143.0)).starts_with("That eddy is crossed off")
+  expect her.cast_at(Point(1811.0, 9.0)).starts_with("You’ve hooked the boot, in The Cauldron!")
+  expect her.ending() == [
+    "Hooked in The Cauldron with 6 of 24 points marked, after 0 empty casts, 0 misses and 0 hints",
+  ]
+}
+
+test "two tabs can't spend one hook, even if one hasn't yet heard of the other's cast" {
+  set_time_limit(120s)
+  her = come_back_to(`{"entries":[0,2,14,13]}`)
+  her.keep(after_empty_cast.replace("0,2,6,7", "0,2,14,13,6,7"), is_heard: false)
+  her.tab.click("Cast here")
+  expect her.message().starts_with("You hold no hook.") and her.ending().is_empty()
+  expect her.crossed_off() == ["Otter’s Ladle"]
+}
+
+test "the status line follows when another tab hooks the boot, or starts again" {
+  set_time_limit(120s)
+  her = arrive()
+  her.keep(after_catch)
+  wait(500ms)
+  expect her.message().starts_with("You’ve hooked the boot") and her.ending() == [catch_figures]
+  her.keep("\{}")
+  wait(500ms)
+  expect her.message().starts_with("Drag the map")
+}
+
+test "a double click on one eddy's button doesn't cast into the next" {
+  set_time_limit(120s)
+  her = come_back_to(`{"entries":[0,1,2,3,6,7,13,14]}`)
+  expect her.tab.count(css(".cast")) == 2
+  her.tab.double_click(css(".chapter-whirl li:first-child .cast"))
+  expect her.crossed_off() == ["Otter’s Ladle"] and her.hooks() == "1 hook in hand"
 }

@@ -52,6 +52,12 @@ pub fn Searcher.mark(edit self, place: Point) {
   @click(place)
 }
 
+pub fn Searcher.hold(self, key: Str) {
+  @tab.key_down(key)
+  for _ in 0..5 { @tab.key_repeat(key) }
+  @tab.key_up(key)
+}
+
 pub fn Searcher.message(self) -> Text { @tab.texts(css(".message"))[0] }
 
 pub fn Searcher.tallies(self) -> List<Text> { @tab.texts(css(".chapter h2 span")) }

@@ -2,6 +2,7 @@
 import storage
 import ../river/point { Point }
 import ../river/river as rivers
+import ../search/fishing { Haul }
 import ../search/foam { Speck, leaf_lifetime, leaf_tail_size, speck_at }
 import ../search/hint as hints { Hint }
 import ../search/logbook as logbooks { Logbook, Outcome }
@@ -25,6 +26,8 @@ live title = "{address.choice.number}-{address.choice.length.name}{@edition}"
 pub live logbook: Logbook = @shelf.value.get(@title) else Logbook()
 pub live is_finished = @logbook.has_finished(@river)
 pub live hooks_held = @logbook.hooks_held(@river)
+pub live caught = fishing.catch_in(@mystery, @logbook)
+pub live is_boot_up = fishing.is_boot_up(@river, @mystery, @logbook)
 
 pub var message: Text = words.welcome
 pub var leaves: List<Speck> = []
@@ -43,6 +46,7 @@ tested claim every leaf in @leaves { @river.current.is_water(leaf.body.at) }
 
 // The status line never says the opposite of the notebook.
 tested claim @message != if @is_finished { words.welcome } else { words.ending(@mystery) }
+tested claim @message != if @caught is none { words.hooked(@mystery) } else { words.welcome }
 
 // This doesn't wait for a frame, since keys that were pressed while the river was made come first.
 task change_river {
@@ -51,9 +55,9 @@ task change_river {
   begin()
 }
 
-// Another tab may finish the map, or start it again.
+// Another tab may hook the boot, finish the map, or start it again.
 task follow_the_map {
-  restart on @is_finished
+  restart on @is_finished, @is_boot_up
 
   tell_how_it_stands()
 }
@@ -66,7 +70,13 @@ fn begin() {
 }
 
 fn tell_how_it_stands() {
-  @message = if @is_finished { words.ending(@mystery) } else { words.welcome }
+  @message = if @is_finished {
+    words.ending(@mystery)
+  } else if @is_boot_up {
+    words.hooked(@mystery)
+  } else {
+    words.welcome
+  }
 }
 
 pub fn start_again() {
@@ -86,6 +96,21 @@ pub fn mark(place: Point) -> Outcome {
   }
 
   outcome
+}
+
+// The cast is judged against the newest saved logbook, so another tab can't spend the same hook.
+pub fn cast(place: Point) -> Haul {
+  (book, open_river, open_mystery) = (@title, @river, @mystery)
+  haul = @shelf.change(it => {
+    fishing.cast(edit it.get_or_insert(book, Logbook()), open_river, open_mystery, place)
+  })
+
+  @message = words.about_cast(@mystery, haul)
+  haul
+}
+
+pub fn can_cast_into(eddy: Int) -> Bool {
+  fishing.refusal(@river, @mystery, @logbook, eddy) is none
 }
 
 // Asking for a hint that can't be made any plainer costs nothing.

@@ -7,7 +7,7 @@ import ./viewpoint
 // In pixels. It's small enough that the cross can be brought within reach of any point.
 const stride = 24.0
 
-pub type Action = west | east | north | south | mark | zoom_in | zoom_out | show_all | hint
+pub type Action = west | east | north | south | mark | cast | zoom_in | zoom_out | show_all | hint
 
 pub const commands: List<Command<Action>> = [
   Command { id: :west, label: "Move upstream", keys: "left" },
@@ -15,6 +15,7 @@ pub const commands: List<Command<Action>> = [
   Command { id: :north, label: "Move north", keys: "up" },
   Command { id: :south, label: "Move south", keys: "down" },
   Command { id: :mark, label: "Mark at the cross", keys: "m" },
+  Command { id: :cast, label: "Cast at the cross", keys: "c" },
   Command { id: :zoom_in, label: "Zoom in", keys: "plus" },
   Command { id: :zoom_out, label: "Zoom out", keys: "-" },
   Command { id: :show_all, label: "Show the whole map", keys: "0" },
@@ -32,14 +33,15 @@ var listener = shortcuts.Listener()
 pub fn press(event: KeyEvent) {
   chosen = @listener.press(event, commands + synonyms) else return
 
-  // A key that's held goes on moving the glass, but makes only one mark, or asks for one hint.
-  if event.repeat and chosen is :mark | :hint { return }
+  // A key that's held goes on moving the glass, but makes only one mark or cast, or asks for one hint.
+  if event.repeat and chosen is :mark | :cast | :hint { return }
   match chosen {
     :west => slide(stride, 0.0)
     :east => slide(-stride, 0.0)
     :north => slide(0.0, stride)
     :south => slide(0.0, -stride)
     :mark => moves.tap(viewpoint.aim)
+    :cast => moves.cast(viewpoint.aim)
     :zoom_in => viewpoint.zoom(1.5)
     :zoom_out => viewpoint.zoom(1.0 / 1.5)
     :show_all => viewpoint.zoom(0.0)

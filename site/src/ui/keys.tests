@@ -1,5 +1,5 @@
 import test_tabs { wait }
-import ../searcher { Searcher, arrive }
+import ../searcher { arrive }
 
 with test_tabs
 
@@ -36,17 +36,11 @@ test "keys leave the map alone while the guide is open" {
   expect her.message().starts_with("There’s a dividing point")
 }
 
-fn hold(her: Searcher, key: Str) {
-  her.tab.key_down(key)
-  for _ in 0..5 { her.tab.key_repeat(key) }
-  her.tab.key_up(key)
-}
-
 test "holding M over a point doesn't replace the news of it" {
   set_time_limit(120s)
   her = arrive()
   for _ in 0..2 { her.tab.press("right") }
-  hold(her, "m")
+  her.hold("m")
   expect her.message().starts_with("A dividing point, in open water.")
 }
 
@@ -55,7 +49,7 @@ test "each key that the notebook counts is counted once, however long it's held"
   her = arrive()
   her.tab.focus("The river")
   for (key, misses, hints) in [("m", 1, 0), ("enter", 2, 0), ("h", 2, 1)] {
-    hold(her, key)
+    her.hold(key)
     expect her.tab.stored(:unsent, "logbooks")
       == "\{\"1-short\":\{\"entries\":[],\"misses\":{misses},\"hints\":{hints},\"casts\":[]}}"
   }

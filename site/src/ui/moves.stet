@@ -27,6 +27,17 @@ fn chime_for(outcome: Outcome, before: Logbook, after: Logbook) -> Chime? {
   if closes_eddy { :eddy } else { :find }
 }
 
+pub fn cast(place: Point) {
+  if game.cast(place) == :boot { visit_boot() }
+}
+
+// The view goes to the eddy too, so that she sees the cast.
+pub fn cast_into(eddy: Int) {
+  whirl = game.river.eddies[eddy].center
+  viewpoint.look_at(whirl)
+  cast(whirl)
+}
+
 pub fn ask_for_hint() {
   game.ask_for_hint(viewpoint.camera.center)
   if game.hint is some(hint) { viewpoint.look_at(hint.center(game.river)) }
@@ -37,7 +48,7 @@ pub action start_again() {
 
   is_sure = await dialog.confirm(
     "Start this river again?",
-    detail: "Its marks and borders will be rubbed out.",
+    detail: "Its marks, borders and casts will be rubbed out.",
     accept: "Rub them out",
     is_destructive: true,
   )

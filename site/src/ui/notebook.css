@@ -85,6 +85,12 @@ li { margin: 0 }
 .ruled-out b { font-weight: 400; text-decoration: line-through var(--red-ink) }
 .clue { color: var(--red-ink); font-size: 0.92rem }
 
+/* These are the same height, so a double click can't land on the next eddy's button. */
+.cast, .empty-cast { display: flex; align-items: center; gap: 0.3rem; height: 2rem; min-height: 0; margin: 0 0 0.35rem 3.55rem; font-size: 0.92rem }
+.cast { padding: 0 0.7rem 0 0.45rem; border: 1px solid var(--ink); background: #dce4d6; color: var(--ink) }
+.cast:hover { background: #ccdacd }
+.empty-cast { color: var(--faded-ink) }
+
 .tag {
   display: grid;
   flex: none;

@@ -13,14 +13,14 @@ pub view Notebook() {
   <aside class="notebook" aria-label="Notebook">
     <header>
       <h1>"Where Lost Boots Go"<span aria-hidden="true"><Picture thing={:boot}/></span></h1>
-      if game.is_finished {
+      if game.is_boot_up {
         <Ending/>
       } else {
         <p class="story">
           "Someone dropped a boot off the bridge, and it is still circling somewhere. Mark every still point, and the map will show where."
         </p>
-        <Reaches/>
       }
+      if not game.is_finished { <Reaches/> }
       <p class="hooks"><Hook/>"{game.hooks_held.with_noun("hook", "hooks")} in hand"</p>
     </header>
     <Chapter kind={:whirl} title="Whirls" advice="Foam goes round and round a whirl. Mark its eye.">
@@ -72,14 +72,18 @@ view Reaches() {
 }
 
 view Ending() {
-  live misses = Int(game.logbook.misses).with_noun("miss", "misses")
-  live hints = Int(game.logbook.hints).with_noun("hint", "hints")
+  live name = game.mystery.haunts[game.mystery.hiding_place].name
 
   <div class="ending">
     <Picture thing={:boot}/>
     <p>
-      <b>"Found in {game.mystery.haunts[game.mystery.hiding_place].name}"</b>
-      <span>"after {@misses} and {@hints}"</span>
+      if game.caught is some(caught) {
+        <b>"Hooked in {@name}"</b>
+        <span>{words.figures_at_catch(game.river, caught)}</span>
+      } else {
+        <b>"Found in {@name}"</b>
+        <span>{words.figures_at_finish(game.logbook)}</span>
+      }
     </p>
     <div class="row">
       <button class="primary" on.click={viewpoint.zoom(0.0)}>"See your map"</button>
@@ -115,13 +119,20 @@ view WhirlEntry(index: Int) {
     </span>
     <span class="lines">
       <span class="heading">
-        <b>{@haunt.name}</b>
+        <b id="eddy-{index}">{@haunt.name}</b>
         if @is_ruled_out { <small class="verdict">"no boot here"</small> }
       </span>
       <small class="traits">{@haunt.traits.map(it => it.label).join(", ")}</small>
       if @is_charted { <i class="clue">{words.testimony(@haunt)}</i> }
     </span>
   </button>
+  if game.can_cast_into(index) {
+    <button class="cast" aria-describedby="eddy-{index}" on.click={moves.cast_into(index)}>
+      <Hook/>"Cast here"
+    </button>
+  } else if game.mystery.came_up_empty(index, game.logbook) {
+    <p class="empty-cast"><Hook/>"The hook came up empty."</p>
+  }
 }
 
 view Picture(thing: Thing) {

@@ -2,6 +2,7 @@
 import ../river/current { Rock }
 import ../river/point { Point }
 import ../river/river { River, mark_reach }
+import ../search/fishing { Catch, Haul, Refusal }
 import ../search/hint
 import ../search/logbook { Logbook, Outcome }
 import ../search/mystery { Haunt, Mystery }
@@ -56,6 +57,42 @@ fn about_find(river: River, mystery: Mystery, logbook: Logbook, id: Int) -> Text
   }
 
   news.join(" ")
+}
+
+pub fn about_cast(mystery: Mystery, haul: Haul) -> Text {
+  match haul {
+    :refused(reason) => about_refusal(reason)
+    :empty(eddy) => "The hook comes up empty. The boot isn’t in {mystery.haunts[eddy].name}."
+    :boot => hooked(mystery)
+  }
+}
+
+table about_refusal(reason: Refusal) -> Str {
+  :boot_is_up  => "The boot is already up, so there’s nothing left to fish for."
+  :not_charted => "The cross isn’t in a charted eddy. Mark a whirl and its dividing points, then cast inside its rim."
+  :crossed_off => "That eddy is crossed off, so there’s no use casting there."
+  :no_hook     => "You hold no hook. Each pier and boulder gives one, once all its dividing points are marked."
+}
+
+pub fn hooked(mystery: Mystery) -> Text {
+  "You’ve hooked the boot, in {mystery.haunts[mystery.hiding_place].name}! The rest of the map is still there to chart."
+}
+
+pub fn figures_at_catch(river: River, caught: Catch) -> Text {
+  marked = "{caught.marked} of {river.points.size} points marked"
+  "with {marked}, after {empty_casts(caught.empty_casts)}, {setbacks(caught.misses, caught.hints)}"
+}
+
+// For a map that was finished without hooking the boot, so that every cast was empty.
+pub fn figures_at_finish(logbook: Logbook) -> Text {
+  casts = if logbook.casts.is_empty() { "" } else { "{empty_casts(logbook.casts.size)}, " }
+  "after {casts}{setbacks(logbook.misses, logbook.hints)}"
+}
+
+fn empty_casts(count: Int) -> Text { count.with_noun("empty cast", "empty casts") }
+
+fn setbacks(misses: Int, hints: Int) -> Text {
+  "{misses.with_noun("miss", "misses")} and {hints.with_noun("hint", "hints")}"
 }
 
 pub fn about_hint(river: River, id: Int) -> Text {
