@@ -1,7 +1,9 @@
-import test_tabs { TestColor, css, wait }
+import test_tabs { css, wait }
 import ./river/point { Point }
 import ./river/river { Choice, generate }
-import ./searcher { Searcher, arrive, first_divide, first_whirl, middle, pier_nose, running_water }
+import ./searcher {
+  arrive, first_divide, first_whirl, last_whirl, middle, pier_nose, running_water,
+}
 
 with test_tabs
 
@@ -59,24 +61,6 @@ test "charting an eddy brings up its lost thing, whose clue crosses eddies off" 
   expect her.tab.texts(css(".ruled-out b")) == ["Widow’s Wheel"]
 }
 
-const last_whirl = Point(1651.0, 135.0)
-
-// Watches one spot of the boot's circuit for two laps.
-fn sees_boot(her: Searcher) -> Bool {
-  for _ in 0..32 {
-    wait(250ms)
-    color = her.color_of("#water", last_whirl + Point(0.0, 32.0))
-    if color == (TestColor { r: 226, g: 69, b: 47, a: 255 }) { return true }
-  }
-
-  false
-}
-
-fn sees_flag(her: Searcher) -> Bool {
-  her.color_of("#water", last_whirl + Point(68.0, 100.0))
-    == TestColor { r: 168, g: 56, b: 32, a: 255 }
-}
-
 test "the last mark, and no earlier one, shows which eddy holds the boot" {
   set_time_limit(240s)
   var her = arrive()
@@ -88,7 +72,7 @@ test "the last mark, and no earlier one, shows which eddy holds the boot" {
   her.center = first_divide
   for point in generate(Choice {}).points[1..] { her.mark(point.at) }
   expect her.tallies() == ["4 of 4", "10 of 11"] and her.tab.count(css(".ending")) == 0
-  expect not sees_boot(her) and not sees_flag(her)
+  expect not her.sees_boot() and not her.sees_flag()
   her.mark(pier_nose)
   expect her.message()
     == "The map is finished. The boot is in The Slow Waltz, chasing a teacup round and round."
@@ -104,7 +88,7 @@ test "the last mark, and no earlier one, shows which eddy holds the boot" {
   // The glass goes to the boot by itself.
   wait(3s)
   her.center = last_whirl
-  expect sees_boot(her) and sees_flag(her)
+  expect her.sees_boot() and her.sees_flag()
 
   // The whole map is shown without the glass, until she clicks on it.
   her.tab.click("See your map")

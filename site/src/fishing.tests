@@ -2,7 +2,7 @@
 import test_tabs { TestColor, css, wait }
 import ./river/point { Point }
 import ./river/river { Choice, generate }
-import ./searcher { Searcher, arrive, first_whirl, pier_nose, pier_tail, running_water }
+import ./searcher { Searcher, arrive, first_whirl, last_whirl, pier_nose, pier_tail, running_water }
 
 with test_tabs
 
@@ -40,7 +40,6 @@ test "a pier's last point frees its hook, once" {
 }
 
 const ladle_whirl = Point(886.0, 152.0)
-const waltz_whirl = Point(1651.0, 135.0)
 
 // A logbook in which she has cast the north pier's hook into Otter's Ladle, and one in which she
 // has gone on to hook the boot with the south pier's.
@@ -104,17 +103,23 @@ test "a cast needs a charted eddy, is made once, and crosses the eddy off if it'
   expect him.tab.texts(css(".notebook")) == her.tab.texts(css(".notebook"))
 }
 
-test "with another hook, a cast from the notebook hooks the boot" {
+test "with another hook, a cast from the notebook raises the boot" {
   set_time_limit(240s)
   var her = come_back_to(after_empty_cast)
   her.mark_points([14, 13])
   expect not her.tab.is_visible("Cast here")
-  expect her.cast_at(waltz_whirl).starts_with("You hold no hook.")
+  expect her.cast_at(last_whirl).starts_with("You hold no hook.")
+  expect not her.sees_boot() and not her.sees_flag()
   her.mark_points([1, 3])
   her.tab.click("Cast here")
   expect her.message().starts_with("You’ve hooked the boot, in The Slow Waltz!")
   expect her.ending() == [catch_figures] and her.hooks() == "0 hooks in hand"
   expect her.tab.texts(css(".reaches b")) == ["2 to find", "2 to find", "3 to find"]
+
+  // The glass goes to the boot by itself.
+  wait(3s)
+  her.center = last_whirl
+  expect her.sees_boot() and her.sees_flag()
 }
 
 test "once the boot is hooked the search goes on, but casts and figures don't" {
@@ -128,7 +133,7 @@ test "once the boot is hooked the search goes on, but casts and figures don't" {
   wait(500ms)
   her.mark_points([11, 12])
   expect her.hooks() == "1 hook in hand" and not her.tab.is_visible("Cast here")
-  for place in [waltz_whirl, ladle_whirl, running_water] {
+  for place in [last_whirl, ladle_whirl, running_water] {
     expect her.cast_at(place).starts_with("The boot is already up")
   }
 
@@ -138,15 +143,20 @@ test "once the boot is hooked the search goes on, but casts and figures don't" {
   expect her.ending() == [catch_figures] and her.hooks() == "1 hook in hand"
 }
 
-test "starting again forgets the casts, and snags every hook again" {
+test "starting again sinks the boot, forgets the casts, and snags every hook again" {
   set_time_limit(240s)
   var her = come_back_to(after_catch)
+  her.drag_to(last_whirl)
+  expect her.sees_boot() and her.sees_flag()
   her.tab.click("Start again")
   her.tab.click("Rub them out")
+  her.center = Point(520.0, -160.0)
   expect her.message().starts_with("Drag the map") and her.ending().is_empty()
   expect her.hooks() == "0 hooks in hand" and her.snagged_hooks() == [true, true, true]
   her.mark(ladle_whirl)
   expect her.tallies()[0] == "1 of 4" and her.crossed_off().is_empty()
+  her.drag_to(last_whirl)
+  expect not her.sees_boot() and not her.sees_flag()
 }
 
 test "a logbook from before there was fishing has its hooks, and can end as it always did" {
@@ -208,4 +218,20 @@ test "a double click on one eddy's button doesn't cast into the next" {
   expect her.tab.count(css(".cast")) == 2
   her.tab.double_click(css(".chapter-whirl li:first-child .cast"))
   expect her.crossed_off() == ["Otter’s Ladle"] and her.hooks() == "1 hook in hand"
+}
+
+// Looks down a strip of open water, on the paper upstream of the bridge.
+fn Searcher.sees_streams(self) -> Bool {
+  List.filled_by(60, y => @color_of("#land", Point(100.0, F64(y)))).any(color => color.r < 200)
+}
+
+test "the streams are inked at the last mark, and not when the boot is hooked" {
+  set_time_limit(240s)
+  her = arrive()
+  her.keep(after_catch.replace("13,1,3", "13,1,3,4,5,8,9,10,11"))
+  wait(5s)
+  expect her.ending() == [catch_figures] and not her.sees_streams()
+  her.keep(after_catch.replace("13,1,3", "13,1,3,4,5,8,9,10,11,12"))
+  wait(5s)
+  expect her.sees_streams()
 }

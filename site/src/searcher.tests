@@ -7,6 +7,7 @@ pub const pier_nose = Point(257.0, -96.0)
 pub const pier_tail = Point(403.0, -58.0)
 pub const first_divide = Point(574.0, -157.0)
 pub const first_whirl = Point(582.0, -62.0)
+pub const last_whirl = Point(1651.0, 135.0)
 pub const running_water = Point(480.0, -260.0)
 
 // The middle of the canvas, in pixels. At the usual size of window, a pixel is one of the river's
@@ -67,4 +68,19 @@ pub fn Searcher.hooks(self) -> Text { @tab.texts(css(".hooks"))[0] }
 pub fn Searcher.color_of(self, canvas: Str, place: Point) -> TestColor {
   pixel = @pixel_of(place)
   @tab.color_at(css(canvas), pixel.x, pixel.y)
+}
+
+// Watches one spot of the boot's circuit on the first river, for two laps.
+pub fn Searcher.sees_boot(self) -> Bool {
+  for _ in 0..32 {
+    wait(250ms)
+    color = @color_of("#water", last_whirl + Point(0.0, 32.0))
+    if color == (TestColor { r: 226, g: 69, b: 47, a: 255 }) { return true }
+  }
+
+  false
+}
+
+pub fn Searcher.sees_flag(self) -> Bool {
+  @color_of("#water", last_whirl + Point(68.0, 100.0)) == TestColor { r: 168, g: 56, b: 32, a: 255 }
 }

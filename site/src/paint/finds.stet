@@ -16,7 +16,7 @@ import ./drawing {
 import ./glass
 
 // A thing is a shadow under the glass until its eddy is charted. The boot lies too deep even for
-// that, until the whole map is finished.
+// that, until it's hooked or the whole map is finished.
 pub fn paint_things(
   pen: Pen,
   river: River,
@@ -35,7 +35,7 @@ pub fn paint_things(
     paint_thing(pen, haunt.thing, at, risen)
   }
 
-  risen = min(inking.of_river(river) * 2.0, 1.0)
+  risen = inking.of_boot(river, mystery)
   for radius in [20.0, 24.0, 30.0] {
     fill(pen, circle(flotsam.boot.at, radius), "rgb(255 226 130 / {0.25 * risen})")
   }
@@ -69,7 +69,7 @@ fn afloat(pen: Pen, at: Point, draw: fn()) {
 pub fn paint_names(pen: Pen, river: River, mystery: Mystery, inking: Inking, camera: Camera) {
   for i, eddy in river.eddies {
     // The flag has the name of the boot's eddy.
-    if i == mystery.hiding_place and inking.of_river(river) > 0.0 { continue }
+    if i == mystery.hiding_place and inking.of_boot(river, mystery) > 0.0 { continue }
     name = mystery.haunts[i].name
     half = Point(name_half_width(name), 0.0)
     enlarged(pen, name_center(river, eddy, camera), camera.symbol_size(), () => {

@@ -97,7 +97,7 @@ fn paint_water(pen: Pen, foam: Foam, flotsam: Flotsam, inking: Inking) {
   if game.hint is some(hint) { aids.paint_hint(pen, hint, game.river) }
 
   // On a small screen, pins may hem the boot's eddy in. The pole then passes behind one.
-  is_flying = inking.of_river(game.river) > 0.0
+  is_flying = inking.of_boot(game.river, game.mystery) > 0.0
   if is_flying { finds.paint_pole(pen, @flag) }
   paint_marks(pen, game.river, game.logbook, inking, camera)
   if is_flying { finds.paint_cloth(pen, @flag, game.mystery) }
