@@ -6,6 +6,8 @@ import ./searcher { Searcher, arrive, first_whirl, last_whirl, pier_nose, pier_t
 
 with test_tabs
 
+const steel = TestColor { r: 31, g: 78, b: 121, a: 255 }
+
 // The shanks of the hooks on the first river's north pier, south pier and boulder.
 const shanks = [Point(294.5, -82.0), Point(294.5, 199.0), Point(1477.5, 112.0)]
 
@@ -19,7 +21,7 @@ fn Searcher.snagged_hooks(edit self) -> List<Bool> {
   ] {
     if center != @center { @drag_to(center) }
     wait(250ms)
-    seen.push(@color_of("#water", shank) == TestColor { r: 31, g: 78, b: 121, a: 255 })
+    seen.push(@color_of("#water", shank) == steel)
   }
 
   seen
@@ -234,4 +236,22 @@ test "the streams are inked at the last mark, and not when the boot is hooked" {
   her.keep(after_catch.replace("13,1,3", "13,1,3,4,5,8,9,10,11,12"))
   wait(5s)
   expect her.sees_streams()
+}
+
+test "a cast is seen where it lands, for a while, and a refused one isn't" {
+  set_time_limit(120s)
+  var her = come_back_to(`{"entries":[0,2,6,7]}`)
+  shank = ladle_whirl + Point(6.0, 0.0)
+  her.tab.click("Cast here")
+
+  // The glass has gone to the eddy.
+  wait(1500ms)
+  her.center = ladle_whirl
+  expect her.color_of("#water", shank) == steel
+  wait(2s)
+  expect her.color_of("#water", shank) != steel
+  her.tab.press("c")
+  wait(1s)
+  expect her.message().starts_with("That eddy is crossed off")
+  expect her.color_of("#water", shank) != steel
 }

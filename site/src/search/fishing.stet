@@ -12,6 +12,10 @@ pub type Haul = refused(Refusal) | empty(eddy: Int) | boot
 // How the search stood when the boot was hooked.
 pub data Catch { marked: Int, empty_casts: Int, misses: u32, hints: u32 }
 
+// Where her latest cast landed, and how many seconds ago. It shows for `splash_lifetime`.
+pub data Splash { at: Point, age: F64 = 0.0 }
+pub const splash_lifetime = 2.5
+
 pub fn catch_in(mystery: Mystery, logbook: Logbook) -> Catch? {
   claim (result is not none) == logbook.has_cast_into(mystery.hiding_place)
 

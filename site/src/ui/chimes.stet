@@ -1,10 +1,11 @@
-// A few soft notes for each mark.
+// A few soft notes for each mark or cast.
 import browser
 import storage
 
 // Notes are in semitones above the G over middle C.
 pub table Chime | notes: [Int] {
   plop          | [-12]
+  splash        | [5, -2, -7, -12]
   find          | [7, 12]
   eddy          | [0, 7, 12, 16]
   boot          | [0, 4, 7, 12, 7, 12, 16, 19, 24]

@@ -56,6 +56,7 @@ fn run_river(land: Pen, water: Pen) {
     foam.advance(game.river.current, viewpoint.camera, seconds)
     flotsam.advance(game.river.current, seconds)
     game.drift_leaves(seconds)
+    game.spread_splash(seconds)
     if inking.advance(game.logbook, seconds) or painted != viewpoint.camera {
       paint_land(land, scenery, survey, inking)
       painted = viewpoint.camera
@@ -100,5 +101,6 @@ fn paint_water(pen: Pen, foam: Foam, flotsam: Flotsam, inking: Inking) {
   is_flying = inking.of_boot(game.river, game.mystery) > 0.0
   if is_flying { finds.paint_pole(pen, @flag) }
   paint_marks(pen, game.river, game.logbook, inking, camera)
+  if game.splash is some(splash) { hooks.paint_cast(pen, splash, camera) }
   if is_flying { finds.paint_cloth(pen, @flag, game.mystery) }
 }

@@ -2,7 +2,7 @@
 import storage
 import ../river/point { Point }
 import ../river/river as rivers
-import ../search/fishing { Haul }
+import ../search/fishing { Haul, Splash, splash_lifetime }
 import ../search/foam { Speck, leaf_lifetime, leaf_tail_size, speck_at }
 import ../search/hint as hints { Hint }
 import ../search/logbook as logbooks { Logbook, Outcome }
@@ -31,6 +31,7 @@ pub live is_boot_up = fishing.is_boot_up(@river, @mystery, @logbook)
 
 pub var message: Text = words.welcome
 pub var leaves: List<Speck> = []
+pub var splash: Splash? = none
 var last_hint: Hint? = none
 
 // A hint goes once its point is marked.
@@ -65,6 +66,7 @@ task follow_the_map {
 // Clears away whatever belonged to the last search.
 fn begin() {
   @leaves = []
+  @splash = none
   @last_hint = none
   tell_how_it_stands()
 }
@@ -106,6 +108,7 @@ pub fn cast(place: Point) -> Haul {
   })
 
   @message = words.about_cast(@mystery, haul)
+  if haul is not :refused(_) { @splash = Splash { at: place } }
   haul
 }
 
@@ -132,4 +135,10 @@ pub fn ask_for_hint(near: Point) {
 pub fn drift_leaves(seconds: F64) {
   for edit leaf in @leaves { leaf.drift(@river.current, seconds, leaf_tail_size) }
   @leaves.retain(leaf => leaf.age < leaf_lifetime)
+}
+
+pub fn spread_splash(seconds: F64) {
+  last = @splash else return
+  age = last.age + seconds
+  @splash = if age < splash_lifetime { Splash { ..last, age } } else { none }
 }

@@ -28,7 +28,19 @@ fn chime_for(outcome: Outcome, before: Logbook, after: Logbook) -> Chime? {
 }
 
 pub fn cast(place: Point) {
-  if game.cast(place) == :boot { visit_boot() }
+  // A cast is heard, and a refusal isn't.
+  claim after game.cast(_) returned :empty(_) { chimes.play(:splash) called }
+  claim after game.cast(_) returned :boot { chimes.play(:boot) called }
+  claim before chimes.play(_) { game.cast returned :empty(_) or game.cast returned :boot }
+
+  match game.cast(place) {
+    :refused(_) => {}
+    :empty(_) => chimes.play(:splash)
+    :boot => {
+      visit_boot()
+      chimes.play(:boot)
+    }
+  }
 }
 
 // The view goes to the eddy too, so that she sees the cast.
