@@ -2,7 +2,7 @@
 import widgets/dialog
 import widgets/shortcuts
 import ./keys
-import ./notebook { Sketch }
+import ./notebook { Hook, Sketch }
 
 pub view Guide(on.close) {
   <dialog.Dialog aria-label="How to read a river" on.close={on.close()}>
@@ -23,13 +23,22 @@ pub view Guide(on.close) {
         </span>
       </p>
       <p>
-        "Mark a whirl and the dividing points on its rim, and something lost comes up, often with a clue. The boot lies deepest, and rises when the map is finished."
+        "Mark a whirl and the dividing points on its rim, and something lost comes up, often with a clue. The boot lies deepest, and rises when the map is finished, unless you hook it first."
+      </p>
+      <p class="lesson">
+        <span class="large"><Hook/></span>
+        <span>
+          <b>"A hook"</b>
+          " is snagged on each pier and boulder. Mark all of that rock’s dividing points to free it. To fish in a charted eddy, choose “Cast here” in its entry, or press C with the cross inside its rim. Each cast spends a hook, and either raises the boot or crosses that eddy off."
+        </span>
       </p>
       <details>
         <summary>"Keys"</summary>
         <shortcuts.Sheet commands={keys.commands}/>
       </details>
-      <button class="primary" autofocus on.click={on.close()}>"Back to the river"</button>
+      <div class="foot">
+        <button class="primary" autofocus on.click={on.close()}>"Back to the river"</button>
+      </div>
     </div>
   </dialog.Dialog>
 }

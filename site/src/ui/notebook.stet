@@ -17,7 +17,7 @@ pub view Notebook() {
         <Ending/>
       } else {
         <p class="story">
-          "Someone dropped a boot off the bridge, and it is still circling somewhere. Mark every still point, and the map will show where."
+          "Someone dropped a boot off the bridge, and it is still circling somewhere. Mark every still point, and the map will show where. Or mark a rock’s points to free its hook, and fish in a charted eddy."
         </p>
       }
       if not game.is_finished { <Reaches/> }
@@ -142,7 +142,7 @@ view Picture(thing: Thing) {
   </svg>
 }
 
-view Hook() {
+pub view Hook() {
   <svg class="hook" viewBox="-17 -17 34 34" aria-hidden="true">
     <path d={hooks.outline} stroke={hooks.steel}/>
   </svg>

@@ -9,7 +9,7 @@ import ../search/mystery { Haunt, Mystery }
 import ../search/things { excuse }
 import ../search/traits { reach_of }
 
-pub const welcome = "Drag the map under the glass. Click where the foam stands still: the eye of a whirl, or where a stream divides."
+pub const welcome = "Drag the map under the glass. Click where the foam stands still: the eye of a whirl, or where a stream divides. Free a rock’s hook, and you can fish for the boot."
 
 // The logbook already has the mark.
 pub fn about_mark(
