@@ -4,6 +4,7 @@ import ../river/point { Point }
 import ../river/river { River }
 import ../search/camera { Camera }
 import ../search/fishing { Splash, splash_lifetime }
+import ../search/labels { snag_on }
 import ../search/logbook { Logbook }
 import ./drawing { Pen, circle, enlarged, ink, line, paper, stroke }
 
@@ -12,14 +13,10 @@ pub const outline = "M6-8A3 3 0 0 1 6-14A3 3 0 0 1 6-8V7A6.5 6.5 0 0 1-7 7V-1L-3
 const eye = Point(6.0, -14.0)
 pub const steel: Literal = "#1f4e79"
 
-// The bridge hides the middle of a pier, so its hook is this far upstream.
-const clear_of_the_bridge = Point(-52.0, 0.0)
-
 pub fn paint_snagged(pen: Pen, river: River, logbook: Logbook, camera: Camera) {
   for index, rock in river.current.rocks {
     if logbook.has_freed(river, index) { continue }
-    at = rock.shape.center + if rock.is_pier { clear_of_the_bridge } else { Point {} }
-    enlarged(pen, at, camera.symbol_size(), () => paint_hook(pen))
+    enlarged(pen, snag_on(rock), camera.symbol_size(), () => paint_hook(pen))
   }
 }
 

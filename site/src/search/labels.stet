@@ -1,5 +1,6 @@
-// Where the eddies' names and the boot's flag go on the map.
+// Where the eddies' names, the snagged hooks and the boot's flag go on the map.
 import math { tau }
+import ../river/current { Rock }
 import ../river/eddy { Eddy }
 import ../river/point { Point }
 import ../river/river { River }
@@ -9,6 +10,7 @@ import ./mystery { Mystery }
 // These are in a symbol's own units, which `Camera.symbol_size` turns into the river's.
 pub const name_height = 20.0
 const pin_radius = 12.0
+const hook_radius = 17.0
 
 // These are in the flag's own units, which `Flag.size` turns into the river's.
 pub const half_cloth = Point(78.0, 26.0)
@@ -38,19 +40,24 @@ pub fn name_center(river: River, eddy: Eddy, camera: Camera) -> Point {
 
 pub fn name_half_width(name: Str) -> F64 { F64(name.char_count()) * 3.4 }
 
+// The bridge hides the middle of a pier, so its hook is upstream of that.
+pub fn snag_on(rock: Rock) -> Point {
+  rock.shape.center - Point(if rock.is_pier { 52.0 } else { 0.0 }, 0.0)
+}
+
 // A pole runs straight from `tip`, at the edge of the boot's eddy, to the `center` of the cloth.
 pub data Flag { tip: Point, center: Point, size: F64 }
 
 // Something that the flag shouldn't hide.
 data Disc { at: Point, radius: F64 }
 
-// What may be wrong with a flag's place, the worst first.
+// What may be wrong with a flag's place, the worst first. The extras are names and hooks.
 data Faults {
   hides_marks: Bool = false,
   out_of_sight: Int = 0,
   pole_over_marks: Int = 0,
-  hides_names: Bool = false,
-  pole_over_names: Int = 0,
+  hides_extras: Bool = false,
+  pole_over_extras: Int = 0,
 }
 
 Faults is Ordered
@@ -61,7 +68,8 @@ Faults is Ordered
 pub fn place_flag(river: River, mystery: Mystery, camera: Camera) -> Flag {
   home = river.eddies[mystery.hiding_place]
   own_rim = rim_discs(home)
-  var others = List<Disc>(), names = List<Disc>()
+  var others = List<Disc>()
+  var extras = river.current.rocks.map(rock => Disc { at: snag_on(rock), radius: hook_radius * camera.symbol_size() })
   for id, point in river.points {
     if id != home.whirl {
       others.push(Disc { at: point.at, radius: pin_radius * camera.symbol_size() })
@@ -71,7 +79,7 @@ pub fn place_flag(river: River, mystery: Mystery, camera: Camera) -> Flag {
   for i, eddy in river.eddies {
     if i == mystery.hiding_place { continue }
     others += rim_discs(eddy)
-    names += name_discs(name_center(river, eddy, camera), mystery.haunts[i].name, camera)
+    extras += name_discs(name_center(river, eddy, camera), mystery.haunts[i].name, camera)
   }
 
   // It has to be in sight when the map is seen whole, and when the view has gone to the boot.
@@ -84,8 +92,8 @@ pub fn place_flag(river: River, mystery: Mystery, camera: Camera) -> Flag {
       hides_marks: flag.covers(others) or flag.covers(own_rim),
       out_of_sight: flag.overhang(view),
       pole_over_marks: flag.intrusion(others),
-      hides_names: flag.covers(names),
-      pole_over_names: flag.intrusion(names),
+      hides_extras: flag.covers(extras),
+      pole_over_extras: flag.intrusion(extras),
     }
 
     if faults == (Faults {}) { return flag }

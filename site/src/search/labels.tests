@@ -74,3 +74,11 @@ test "on any river, the flag can be read, hides no pin or eddy, and points to th
   made = generate(choice)
   for camera in stages.flat_map(size => views_of(made, size)) { expect_good_cloth(made, camera) }
 }
+
+// The boot may be up while hooks are still snagged.
+test "where there's room, the flag keeps off the hooks too" {
+  made = generate(Choice { number: each(1..=20) })
+  camera = whole_map(made, stages[0])
+  flag = place_flag(made, Mystery(made), camera)
+  expect made.current.rocks.all(rock => flag.gap_to(snag_on(rock)) > 15.0 * camera.symbol_size())
+}
