@@ -85,6 +85,11 @@ pub type River {
 
 // The position in `eddies` of the one whose rim encloses the place.
 pub fn River.eddy_at(self, place: Point) -> Int? {
+  claim (result is none) == not @eddies.any(found => found.rim.encloses(place))
+  claim if result is some(index) {
+    0 <= index < @eddies.size and @eddies[index].rim.encloses(place)
+  }
+
   @eddies.find_where(found => found.rim.encloses(place))
 }
 

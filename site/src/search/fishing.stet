@@ -25,6 +25,8 @@ pub fn catch_in(mystery: Mystery, logbook: Logbook) -> Catch? {
 }
 
 pub fn is_boot_up(river: River, mystery: Mystery, logbook: Logbook) -> Bool {
+  claim result == (catch_in(mystery, logbook) is not none or logbook.has_finished(river))
+
   logbook.has_cast_into(mystery.hiding_place) or logbook.has_finished(river)
 }
 
@@ -39,9 +41,63 @@ pub fn refusal(river: River, mystery: Mystery, logbook: Logbook, eddy: Int?) -> 
 }
 
 pub fn cast(edit logbook: Logbook, river: River, mystery: Mystery, place: Point) -> Haul {
+  // It's refused for the first reason that applies, and otherwise finds the boot if that's there.
+  spec was = old logbook
+  claim result
+    == if is_boot_up(river, mystery, was) {
+      Haul.refused(:boot_is_up)
+    } else if river.eddy_at(place) is some(eddy) and was.has_charted(river.eddies[eddy]) {
+      if mystery.is_ruled_out(eddy, river, was) {
+        Haul.refused(:crossed_off)
+      } else if was.hooks_held(river) == 0 {
+        Haul.refused(:no_hook)
+      } else if eddy == mystery.hiding_place {
+        Haul.boot
+      } else {
+        Haul.empty(eddy)
+      }
+    } else {
+      Haul.refused(:not_charted)
+    }
+
+  // A refusal costs nothing, and a cast costs one hook. Neither is a mark, a miss or a hint.
+  claim if result is :refused(_) {
+    identical(logbook, was)
+  } else {
+    logbook.hooks_held(river) == was.hooks_held(river) - 1 and logbook.is_honest(river)
+  }
+
+  claim logbook.entries == was.entries
+    and logbook.misses == was.misses
+    and logbook.hints == was.hints
+
+  // An empty cast crosses off its own eddy, and nothing else crosses one off or restores one.
+  claim every index: Int {
+    mystery.crosses_off(index, river, logbook)
+      == (result == :empty(index) or mystery.crosses_off(index, river, was))
+  }
+
+  // Only a cast into its eddy raises the boot, and the figures are those of that moment.
+  claim catch_in(mystery, logbook)
+    == if result == :boot {
+      some(Catch {
+        marked: was.entries.count(id => 0 <= id < river.points.size),
+        empty_casts: was.casts.size,
+        misses: was.misses,
+        hints: was.hints,
+      })
+    } else {
+      catch_in(mystery, was)
+    }
+
   target = river.eddy_at(place)
   if refusal(river, mystery, logbook, target) is some(reason) { return :refused(reason) }
   eddy = target else panic("a cast into open water wasn't refused")
   logbook.record_cast(river, eddy)
+  prove every other in river.eddies { logbook.has_charted(other) == was.has_charted(other) }
+  prove every other: Int {
+    logbook.has_cast_into(other) == (other == eddy or was.has_cast_into(other))
+  }
+
   if eddy == mystery.hiding_place { :boot } else { :empty(eddy) }
 }

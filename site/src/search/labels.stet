@@ -69,7 +69,11 @@ pub fn place_flag(river: River, mystery: Mystery, camera: Camera) -> Flag {
   home = river.eddies[mystery.hiding_place]
   own_rim = rim_discs(home)
   var others = List<Disc>()
-  var extras = river.current.rocks.map(rock => Disc { at: snag_on(rock), radius: hook_radius * camera.symbol_size() })
+  var extras = river.current.rocks.map(rock => Disc {
+    at: snag_on(rock),
+    radius: hook_radius * camera.symbol_size(),
+  })
+
   for id, point in river.points {
     if id != home.whirl {
       others.push(Disc { at: point.at, radius: pin_radius * camera.symbol_size() })

@@ -8,8 +8,8 @@ import ./traits { Trait, reach_of }
 
 pub type Outcome = found(id: Int) | found_before(id: Int) | running_water | dry_land
 
-// `eddy` is a position in `river.eddies`, and the rest is how the search stood. Whether the cast was
-// empty isn't saved, so a logbook can never disagree with its river about where the boot is.
+// `eddy` is a position in `river.eddies`, and the rest is how the search stood. Whether the cast
+// was empty isn't saved, so a logbook can never disagree with its river about where the boot is.
 pub data Cast { eddy: Int, marked: Int, misses: u32, hints: u32 }
 
 pub type Logbook {
@@ -23,6 +23,10 @@ pub type Logbook {
   claim every later in 0..@entries.size {
     every earlier in 0..later { @entries[earlier] != @entries[later] }
   }
+  // Nothing takes a cast back, or changes its figures.
+  claim every method {
+    old @casts.size <= @casts.size and @casts[..old @casts.size] == old @casts
+  }
 
 pub Logbook is Json
 
@@ -35,7 +39,12 @@ pub fn Logbook.mark(edit self, river: River, place: Point) -> Outcome {
   // The notebook says how many misses it took to find the boot, so later ones don't count.
   spec is_miss = result == :running_water and not (old self).has_finished(river)
   claim @misses == old @misses + if is_miss { 1 } else { 0 }
-  claim @hints == old @hints
+  claim @hints == old @hints and @casts == old @casts
+
+  // Only a new point can gain her a hook, and no mark costs her one.
+  claim if result is not :found(_) { @hooks_held(river) == (old self).hooks_held(river) }
+  claim @hooks_freed(river) >= (old self).hooks_freed(river)
+  claim if (old self).is_honest(river) { @is_honest(river) }
 
   outcome = @judge(river, place)
   if not @has_finished(river) { @record(outcome) }
@@ -101,7 +110,11 @@ pub fn Logbook.record(edit self, outcome: Outcome) {
   }
 }
 
-pub fn Logbook.record_hint(edit self) { @hints += 1 }
+pub fn Logbook.record_hint(edit self) {
+  claim identical(self, Logbook { ..old self, hints: @hints })
+
+  @hints += 1
+}
 
 pub fn Logbook.record_cast(edit self, river: River, eddy: Int) {
   proved require @hooks_held(river) > 0
@@ -172,8 +185,17 @@ pub fn Logbook.hooks_freed(self, river: River) -> Int {
   count
 }
 
-// Only a save that was damaged, or written by hand, has more casts than hooks.
-pub fn Logbook.hooks_held(self, river: River) -> Int { max(@hooks_freed(river) - @casts.size, 0) }
+// She has cast no hook that she hadn't freed. Only a save that was damaged, or written by hand,
+// isn't like this.
+pub spec fn Logbook.is_honest(self, river: River) -> Bool { @casts.size <= @hooks_freed(river) }
+
+pub fn Logbook.hooks_held(self, river: River) -> Int {
+  claim result >= 0
+  claim if @is_honest(river) { result == @hooks_freed(river) - @casts.size }
+  claim if @entries.is_empty() { result == 0 }
+
+  max(@hooks_freed(river) - @casts.size, 0)
+}
 
 pub fn Logbook.has_finished(self, river: River) -> Bool {
   claim result == every id in 0..river.points.size { @entries.has(id) }

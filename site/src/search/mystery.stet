@@ -70,9 +70,20 @@ pub fn Mystery.came_up_empty(self, index: Int, logbook: Logbook) -> Bool {
   index != @hiding_place and logbook.has_cast_into(index)
 }
 
-// An eddy is crossed off by an empty cast, or by a clue. A lost thing gives its clue once its own eddy
-// is charted.
+// An eddy is crossed off by an empty cast, or by a clue. A lost thing gives its clue once its own
+// eddy is charted.
+pub spec fn Mystery.crosses_off(self, index: Int, river: River, logbook: Logbook) -> Bool {
+  (index != @hiding_place and logbook.has_cast_into(index)) or any i, eddy in river.eddies {
+    logbook.has_charted(eddy)
+      and @haunts.get(i)?.clue is some(clue)
+      and @haunts.get(index) is some(suspect)
+      and suspect.traits.has(clue)
+  }
+}
+
 pub fn Mystery.is_ruled_out(self, index: Int, river: River, logbook: Logbook) -> Bool {
+  claim result == @crosses_off(index, river, logbook)
+
   // The notebook never crosses off the eddy that has the boot.
   claim if index == @hiding_place { not result }
 

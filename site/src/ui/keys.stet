@@ -33,7 +33,8 @@ var listener = shortcuts.Listener()
 pub fn press(event: KeyEvent) {
   chosen = @listener.press(event, commands + synonyms) else return
 
-  // A key that's held goes on moving the glass, but makes only one mark or cast, or asks for one hint.
+  // A key that's held goes on moving the glass, but makes only one mark or cast, or asks for one
+  // hint.
   if event.repeat and chosen is :mark | :cast | :hint { return }
   match chosen {
     :west => slide(stride, 0.0)

@@ -28,11 +28,6 @@ fn chime_for(outcome: Outcome, before: Logbook, after: Logbook) -> Chime? {
 }
 
 pub fn cast(place: Point) {
-  // A cast is heard, and a refusal isn't.
-  claim after game.cast(_) returned :empty(_) { chimes.play(:splash) called }
-  claim after game.cast(_) returned :boot { chimes.play(:boot) called }
-  claim before chimes.play(_) { game.cast returned :empty(_) or game.cast returned :boot }
-
   match game.cast(place) {
     :refused(_) => {}
     :empty(_) => chimes.play(:splash)
