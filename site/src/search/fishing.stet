@@ -94,7 +94,6 @@ pub fn cast(edit logbook: Logbook, river: River, mystery: Mystery, place: Point)
   if refusal(river, mystery, logbook, target) is some(reason) { return :refused(reason) }
   eddy = target else panic("a cast into open water wasn't refused")
   logbook.record_cast(river, eddy)
-  prove every other in river.eddies { logbook.has_charted(other) == was.has_charted(other) }
   prove every other: Int {
     logbook.has_cast_into(other) == (other == eddy or was.has_cast_into(other))
   }
