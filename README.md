@@ -34,7 +34,7 @@ The current is one function, which gives each place a level. Water runs along li
 | In site/src | |
 |-|-|
 | river/ | The current, its still points, borders and eddies, and the generator |
-| search/ | The logbook, the clues, the camera and what's afloat |
+| search/ | The logbook, the clues, fishing, the camera, what's afloat and where the flag goes |
 | paint/ | Drawing on the canvas |
 | ui/ | The page's state and views |
 
@@ -61,15 +61,21 @@ A drifter that never moved would meet all of that, so it's tested that they slid
 
 **Each point has one entry, however often it's marked.** It's proved that a logbook never has a point twice, that a mark finds a point exactly when one is within reach, that marking a new point adds it and loses no other, that each miss is counted once until the map is finished and none after, and that the lists for the notebook have each marked point once, under its own class. It's also proved that the page only calls `start_again`, which rubs out the marks, after a yes in a dialog. Turning a click into a place, measuring distance, drawing those lists, and saving across reloads and tabs are tested.
 
-**Every map can be finished.** It's proved that each point is on the map and clear of the bridge, and that a mark within 25.99 of it, of a reach of 26, finds that point and no other. It's proved too that until the map is finished, there's an unmarked point for a hint to ring. That the glass can be dragged to each point, and where the ring goes, are tested.
+**Every map can be finished.** It's proved that each point is on the map and clear of the bridge, and that a mark within 25.99 of it, of a reach of 26, finds that point and no other, whatever she has cast. It's proved too that until the map is finished, there's an unmarked point for a hint to ring. That the glass can be dragged to each point, and where the ring goes, are tested.
 
-**The finished map shows the boot.** It's proved that a map is finished exactly when every point is marked, that the ink which raises the boot doesn't run before then, that no clue denies a trait of the boot's eddy, and that this eddy is never ruled out. Working out an eddy's traits is only tested, against watching it. So is that each clue's words are true, that the clues together rule out all the other eddies, and painting the boot, with nothing over its flag.
+**She holds the hooks that she has freed, less those cast.** It's proved that a rock's hook is free exactly when the rock has points and all of them are marked, that a blank logbook holds none, and that no logbook holds fewer than none. It's proved that only a new point can gain her a hook, that a cast spends exactly one, and that neither a mark nor a cast can leave her with more casts than hooks freed. Which points belong to a rock, that every rock has some, drawing the hooks, and keeping the count across reloads and tabs are tested.
+
+**A cast does what the rules of fishing say.** It's proved that a cast is refused for the first reason that applies and otherwise made, that a refusal changes nothing, and that a cast changes no mark, miss or hint. It's proved that an empty cast crosses off its own eddy and no other, and that hooking the boot records the figures of that moment, which no later mark, hint or cast changes. Working out what a rim encloses and whether an eddy is charted, the key, the buttons and the words are tested, and whole searches are compared with a plain model.
+
+**The boot shows once it's hooked or the map is finished.** It's proved that a map is finished exactly when every point is marked, that the ink which raises the boot doesn't run until it's hooked or the map is finished, that no clue denies a trait of the boot's eddy, and that this eddy is never crossed off, whatever she casts. Working out an eddy's traits is only tested, against watching it. So is that each clue's words are true, that the clues together rule out all the other eddies, and that the boot does rise and is painted. No check covers everything else that might give its eddy away.
+
+**The flag hides no mark or eddy.** This is tested, on a desktop and a phone, with the map seen whole and from close by. On a phone, pins can hem the boot's eddy in, and the flag's thin pole then passes behind a pin or across another eddy. That's about one long river in 500 when the phone is upright, and one in 50 on its side.
 
 **Foam shows only near the view.** It's proved that after each frame every speck is in the glass, or in a fixed margin round it. The size of the glass, and that no foam is painted outside it, are tested.
 
 **Saved marks stay where they were made.** This is tested, by pinning the place and class of every point on 41 rivers of each length. It's also tested that one damaged logbook spares the rest, and that marks are kept in the storage area that outlasts a crash. No test kills the browser.
 
-Tests of generated rivers try a few hundred of them, and not all. Page tests read the notebook's text and the canvas's pixels. Nothing tests what the chimes sound like.
+Tests of generated rivers try a few hundred of them, and not all. Page tests read the notebook's text and the canvas's pixels. Nothing tests that the chimes are heard, or what they sound like.
 
 ## Decisions
 
@@ -79,7 +85,10 @@ Tests of generated rivers try a few hundred of them, and not all. Page tests rea
 - The boot's eddy is fixed when the river is made. The clues may single it out early, but the boot rises only when it's hooked, or at the last mark.
 - A dividing point's entry names its reach, and each eddy whose rim it's on, once that eddy's whirl is marked. One mark may chart two eddies, and the status line then tells of both.
 - The boot's flag stands where it hides no mark or eddy, and points to the boot's eddy from there.
-- A saved mark is a position in the river's list of points. A change to the generator therefore needs a new storage key.
+- The mark that finishes the map says only that, even if it also frees a hook or charts an eddy.
+- "Cast here" takes the view to that eddy, so that the cast is seen. An empty cast with C leaves the view where it is.
+- A saved mark is a position in the river's list of points, and a saved cast is one in its list of eddies. A change to the generator therefore needs a new storage key.
+- A version of the page from before fishing drops every cast when it saves, as it would after a rollback or in a tab that was never reloaded. The marks stay, so those hooks come back.
 
 ## Stet's parts
 
