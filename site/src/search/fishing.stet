@@ -24,6 +24,12 @@ pub fn catch_in(mystery: Mystery, logbook: Logbook) -> Catch? {
   Catch { marked: lucky.marked, empty_casts: position, misses: lucky.misses, hints: lucky.hints }
 }
 
+// A mark or a hint leaves the casts as they were, so it can't change the figures.
+pub proof fn figures_go_by_casts_alone(mystery: Mystery, before: Logbook, after: Logbook) {
+  require before.casts == after.casts
+  claim catch_in(mystery, before) == catch_in(mystery, after)
+}
+
 pub fn is_boot_up(river: River, mystery: Mystery, logbook: Logbook) -> Bool {
   claim result == (catch_in(mystery, logbook) is not none or logbook.has_finished(river))
 
