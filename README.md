@@ -7,7 +7,7 @@ Someone dropped a boot off the bridge, and it is still circling somewhere. You h
 - **Mark** by clicking in the glass, or press M to mark at its cross. A miss drops a leaf, which shows where that water goes.
 - **Fish** with "Cast here" in a charted eddy's entry, or press C to cast at the cross. Each cast spends a hook, which you free by marking all of a pier's or a boulder's dividing points.
 - **Hint**, or H, rings the nearest point that's left. Ask again, and the ring closes in.
-- **Another river** offers 99,999 of them, in each of three lengths. The address names the river, and the browser keeps your marks and casts on each.
+- **Another river** offers 99,999 of them, in each of three lengths. The address names the river, and the browser keeps your marks and casts on each. Its list, "Your rivers", takes you back to any that you've searched.
 
 It's written in Stet, whose pages are experimental. This one has been tried only in Chromium.
 
@@ -26,6 +26,15 @@ Tabs share their notebooks, with one limit. All the logbooks are saved as one va
 - **A cast into the boot's eddy** raises the boot. The notebook keeps the points marked, empty casts, misses and hints as they stood at that cast, and the map is still there to finish.
 - **The boot is up** exactly when you've hooked it or finished the map. Until then, only clues and empty casts single out its eddy.
 - **Casts are saved with the marks.** A logbook from before there was fishing holds the hooks that its marks have earned. "Start again" sinks the boot, forgets the casts and snags every hook again.
+
+## Your rivers
+
+- **A river is listed while its notebook has an entry,** and never twice. Misses and hints don't list it, and "Start again" takes it off. With no river to list, there's no heading either.
+- **Each line says how that search stands today:** how many points are marked, where the boot was hooked, and whether the map is finished. It names the boot's eddy only once the boot is up.
+- **The river with your latest new mark or cast comes first,** also after a reload. Visits, misses, hints, repeated marks and refused casts don't move a river. Those from before there was a list come last until you add to them, by number, and then short, medium, long.
+- **Choosing a line** closes the dialog and opens that river. The open river's line says "You're here", and only closes the dialog. Neither looking nor choosing changes a notebook.
+- **The list follows your other tabs,** even while it's open.
+- **The dialog opens at once,** however long the list is, and "Set out" stays in reach. How each search stands fills in a moment later.
 
 ## How it works
 
