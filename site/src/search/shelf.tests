@@ -27,3 +27,9 @@ test "every sound logbook is read back, whatever lies beside it" (rivers: List<L
 
   expect read_shelf("\{" + saved.join(",") + "}") == sound
 }
+
+test "a title names its river" (choice: Choice, is_redrawn: Bool) {
+  expect choice_in(title_of(choice, is_redrawn)) == choice
+}
+
+expect choice_in(each("", "1", "1-", "0-short", "100000-long", "boot-short", "1-wide")) is none

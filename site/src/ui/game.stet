@@ -7,7 +7,7 @@ import ../search/foam { Speck, leaf_lifetime, leaf_tail_size, speck_at }
 import ../search/hint as hints { Hint }
 import ../search/logbook as logbooks { Logbook, Outcome }
 import ../search/mystery as mysteries { Mystery }
-import ../search/shelf as shelves { read_shelf }
+import ../search/shelf as shelves { read_shelf, title_of }
 import ./address
 import ./words
 
@@ -20,9 +20,7 @@ var earlier_shelf = read_shelf(Storage.get(:local, "logbooks") else "") else Map
 // Each river has its own logbook, which every tab shares. Only this area outlasts a crash.
 live shelf = storage.slot("logbooks", @earlier_shelf, from_text: read_shelf, area: :unsent)
 
-// Marks that were saved before a river was redrawn would name the wrong points.
-live edition = if @river.is_redrawn { "-redrawn" } else { "" }
-live title = "{address.choice.number}-{address.choice.length.name}{@edition}"
+live title = title_of(address.choice, @river.is_redrawn)
 pub live logbook: Logbook = @shelf.value.get(@title) else Logbook()
 pub live is_finished = @logbook.has_finished(@river)
 pub live hooks_held = @logbook.hooks_held(@river)
