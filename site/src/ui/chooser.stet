@@ -2,6 +2,8 @@
 import widgets/dialog
 import ../river/river { Choice, Length, RiverNumber }
 import ./address
+import ./game
+import ./your_rivers { YourRivers }
 
 pub view Chooser(on.close) {
   var number: RiverNumber? = RiverNumber.of(2 + Random.below(99_998))
@@ -9,6 +11,11 @@ pub view Chooser(on.close) {
 
   fn set_out() {
     address.go_to(Choice { number: @number else return, length: @length })
+    on.close()
+  }
+
+  fn go_back_to(choice: Choice) {
+    if choice != address.choice { address.go_to(choice) }
     on.close()
   }
 
@@ -42,5 +49,6 @@ pub view Chooser(on.close) {
         <button class="primary" disabled={@number is none}>"Set out"</button>
       </footer>
     </form>
+    if not game.searched.is_empty() { <YourRivers on.choose={go_back_to(value)}/> }
   </dialog.Dialog>
 }

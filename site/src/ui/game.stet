@@ -1,12 +1,13 @@
 // The search that's under way.
 import storage
 import ../river/point { Point }
-import ../river/river as rivers
+import ../river/river as rivers { Choice }
 import ../search/fishing { Haul, Splash, splash_lifetime }
 import ../search/foam { Speck, leaf_lifetime, leaf_tail_size, speck_at }
 import ../search/hint as hints { Hint }
 import ../search/logbook as logbooks { Logbook, Outcome }
 import ../search/mystery as mysteries { Mystery }
+import ../search/searches
 import ../search/shelf as shelves { read_shelf, title_of }
 import ./address
 import ./words
@@ -19,6 +20,10 @@ var earlier_shelf = read_shelf(Storage.get(:local, "logbooks") else "") else Map
 
 // Each river has its own logbook, which every tab shares. Only this area outlasts a crash.
 live shelf = storage.slot("logbooks", @earlier_shelf, from_text: read_shelf, area: :unsent)
+
+// The order of her rivers is saved apart from them, so that an earlier version of the page keeps it.
+live recent = storage.slot("recent-rivers", List<Choice>(), area: :unsent)
+pub live searched = searches.list(@shelf.value, @recent.value)
 
 live title = title_of(address.choice, @river.is_redrawn)
 pub live logbook: Logbook = @shelf.value.get(@title) else Logbook()
@@ -88,6 +93,7 @@ pub fn start_again() {
 pub fn mark(place: Point) -> Outcome {
   (book, open_river) = (@title, @river)
   outcome = @shelf.change(it => it.get_or_insert(book, Logbook()).mark(open_river, place))
+  if outcome is :found(_) { put_first(open_river.choice) }
   @message = words.about_mark(@river, @mystery, @logbook, outcome, place)
 
   // A miss drops a leaf, which shows where that water goes.
@@ -106,9 +112,15 @@ pub fn cast(place: Point) -> Haul {
   })
 
   @message = words.about_cast(@mystery, haul)
-  if haul is not :refused(_) { @splash = Splash { at: place } }
+  if haul is not :refused(_) {
+    @splash = Splash { at: place }
+    put_first(open_river.choice)
+  }
+
   haul
 }
+
+fn put_first(choice: Choice) { @recent.change(it => searches.note_addition(edit it, choice)) }
 
 pub fn can_cast_into(eddy: Int) -> Bool {
   fishing.refusal(@river, @mystery, @logbook, eddy) is none

@@ -49,7 +49,7 @@ pub view Notebook() {
       }
     </Chapter>
     <footer>
-      <span>"River {game.river.choice.number} · {game.river.choice.length.label}"</span>
+      <span>{words.name_of(game.river.choice)}</span>
       if not game.logbook.entries.is_empty() {
         <button class="link" on.click={moves.start_again()}>"Start again"</button>
       }

@@ -1,7 +1,7 @@
 // What the page says about the things that are found.
 import ../river/current { Rock }
 import ../river/point { Point }
-import ../river/river { River, mark_reach }
+import ../river/river { Choice, River, mark_reach }
 import ../search/fishing { Catch, Haul, Refusal }
 import ../search/hint
 import ../search/logbook { Logbook, Outcome }
@@ -10,6 +10,8 @@ import ../search/things { excuse }
 import ../search/traits { reach_of }
 
 pub const welcome = "Drag the map under the glass. Click where the foam stands still: the eye of a whirl, or where a stream divides. Free a rock’s hook, and you can fish for the boot."
+
+pub fn name_of(choice: Choice) -> Text { "River {choice.number} · {choice.length.label}" }
 
 // The logbook already has the mark.
 pub fn about_mark(

@@ -1,0 +1,19 @@
+h3 { margin: 0; padding-bottom: 0.3rem; border-bottom: 1px solid var(--ink); font-size: 1.05rem }
+ul { max-height: 12rem; margin: 0; padding: 0; overflow-y: auto; list-style: none }
+li { margin: 0 }
+
+.line {
+  display: flex;
+  flex-wrap: wrap;
+  align-items: baseline;
+  justify-content: space-between;
+  gap: 0 0.5rem;
+  width: 100%;
+  padding: 0.4rem;
+  line-height: 1.25;
+  text-align: start;
+  outline-offset: -2px;
+  cursor: pointer;
+}
+.line:hover { background: var(--paper) }
+.here { color: var(--red-ink); font-style: italic }

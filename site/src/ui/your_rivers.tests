@@ -1,0 +1,185 @@
+import test_tabs { css, wait }
+import ../river/point { Point }
+import ../river/river { generate }
+import ../searcher { Searcher, arrive, first_whirl, pier_nose, pier_tail, running_water }
+
+with test_tabs
+
+const short_river = "River 1 · A short stroll"
+const medium_river = "River 1 · An afternoon"
+const medium = Choice { length: :medium }
+
+// Where the glass is when a river opens.
+const beginning = Point(520.0, -160.0)
+
+fn come_back_to(logbooks: Str) -> Searcher {
+  her = arrive()
+  her.tab.store(:unsent, "logbooks", logbooks)
+  her.tab.reload()
+  wait(500ms)
+  her
+}
+
+fn Searcher.open_list(self) {
+  @tab.click("Another river")
+  wait(500ms)
+}
+
+fn Searcher.lines(self) -> List<Text> { @tab.texts(css(".line")) }
+
+// Opens the dialog, reads it, and closes it again.
+fn Searcher.read_list(self) -> List<Text> {
+  @open_list()
+  lines = @lines()
+  @tab.click("Stay here")
+  lines
+}
+
+fn line_of(name: Str) -> Text { css(".line", showing: name) }
+
+fn Searcher.go_back_to(edit self, name: Str) {
+  @open_list()
+  @tab.click(line_of(name))
+  wait(1s)
+  @center = beginning
+}
+
+fn Searcher.mark_points(edit self, choice: Choice, ids: [Int]) {
+  points = generate(choice).points
+  for id in ids { @mark(points[id].at) }
+}
+
+fn Searcher.notebooks(self) -> Text? { @tab.stored(:unsent, "logbooks") }
+
+test "a mark lists its river, and a miss or a hint doesn't" {
+  set_time_limit(120s)
+  her = arrive()
+  her.click(running_water)
+  her.tab.click("Hint")
+  her.open_list()
+  expect not her.tab.is_visible("Your rivers") and her.lines().is_empty()
+  her.tab.reload()
+  wait(500ms)
+  her.click(pier_nose)
+  her.open_list()
+  expect her.tab.is_visible("Your rivers")
+  expect her.lines() == ["{short_river} You’re here"]
+}
+
+test "a line is chosen by keyboard, and Back returns from its river" {
+  set_time_limit(240s)
+  var her = arrive()
+  her.mark(pier_nose)
+  her.open_list()
+  her.tab.click("An afternoon: 7 eddies")
+  her.tab.type("River number", "1")
+  her.tab.click("Set out")
+  wait(1s)
+  her.center = beginning
+  her.mark_points(medium, [0, 1])
+  before = her.notebooks()
+  her.open_list()
+  expect her.lines() == ["{medium_river} You’re here", "{short_river}"]
+  her.tab.focus("Set out")
+  for key in ["tab", "tab", "enter"] { her.tab.press(key) }
+  wait(1s)
+  expect her.tab.count(css("dialog[open]")) == 0 and her.tab.address() == "/?river=1&length=short"
+  expect her.tallies() == ["0 of 4", "1 of 11"]
+  her.tab.back()
+  wait(1s)
+  expect her.tab.address() == "/?river=1&length=medium" and her.tab.count(css(".entry")) == 2
+  expect her.notebooks() == before
+}
+
+test "the open river's line only closes the dialog" {
+  set_time_limit(120s)
+  var her = come_back_to(`{"1-short":{"entries":[0]},"2-short":{"entries":[0]}}`)
+  her.go_back_to("River 2")
+  her.tab.click("Hint")
+  hint = her.message()
+  her.go_back_to("River 2")
+  expect her.tab.count(css("dialog[open]")) == 0 and her.message() == hint
+  her.tab.back()
+  expect her.tab.address() == "/?river=1&length=short"
+}
+
+test "a new mark moves a river up, and a repeat, a miss, a hint or a refused cast doesn't" {
+  set_time_limit(240s)
+  var her = arrive()
+  her.mark(pier_nose)
+  her.tab.visit("/?river=1&length=medium")
+  wait(500ms)
+  her.center = beginning
+  her.mark_points(medium, [0, 1])
+  her.go_back_to(short_river)
+  her.mark(pier_nose)
+  expect her.message() == "That one is already in your notebook."
+  her.mark(running_water)
+  her.drag_to(running_water)
+  her.tab.press("c")
+  expect her.message().starts_with("The cross isn’t in a charted eddy.")
+  her.tab.click("Hint")
+  expect her.read_list() == ["{medium_river}", "{short_river} You’re here"]
+  her.tab.reload()
+  wait(500ms)
+  her.click_pixel(Searcher { tab: her.tab }.pixel_of(pier_tail))
+  moved = ["{short_river} You’re here", "{medium_river}"]
+  expect her.read_list() == moved
+  her.tab.reload()
+  expect her.read_list() == moved
+}
+
+test "a cast moves its river up, whether it's empty or not" {
+  set_time_limit(240s)
+  var her = come_back_to(`{"1-short":{"entries":[0,2]},"1-medium":{"entries":[0,1]}}`)
+  charting = each([13, 14], [6, 7])
+  her.mark_points(Choice {}, charting)
+  her.go_back_to(medium_river)
+  her.mark_points(medium, [2])
+  her.go_back_to(short_river)
+  expect her.read_list()[0] == "{medium_river}"
+  her.tab.click("Cast here")
+  expect her.read_list() == ["{short_river} You’re here", "{medium_river}"]
+}
+
+test "an open list follows what another tab marks, or starts again" {
+  set_time_limit(240s)
+  her = come_back_to(`{"1-short":{"entries":[0]},"1-medium":{"entries":[0,1]}}`)
+  her.open_list()
+  var him = arrive(address: "/?river=1&length=medium")
+  him.mark_points(medium, [2])
+  wait(500ms)
+  expect her.lines() == ["{medium_river}", "{short_river} You’re here"]
+  him.tab.click("Start again")
+  him.tab.click("Rub them out")
+  wait(500ms)
+  expect her.lines() == ["{short_river} You’re here"]
+}
+
+test "a mark keeps the order that another tab has saved, even before this one hears of it" {
+  set_time_limit(120s)
+  her = come_back_to(`{"2-short":{"entries":[0]},"3-short":{"entries":[0]}}`)
+  her.tab.store(:unsent, "recent-rivers", `[{"number":3,"length":"short"}]`, is_heard: false)
+  her.click(first_whirl)
+  expect her.read_list().map(line => line.first_bytes(7)) == ["River 1", "River 3", "River 2"]
+}
+
+test "rivers from before there was a list come last, until she adds to them" {
+  set_time_limit(240s)
+  every_point = List.filled_by(24, id => "{id}").join(",")
+  var her = come_back_to(
+    `{"4242-long":{"entries":[0,1,2,3,4]},"152-medium":{"entries":[`
+      + every_point
+      + `]},"1-short":{"entries":[0,2]}}`
+  )
+  twins = "River 152 · An afternoon"
+  long = "River 4242 · A whole day out"
+  before = her.notebooks()
+  expect her.read_list() == ["{short_river} You’re here", "{twins}", "{long}"]
+  her.go_back_to(twins)
+  expect her.read_list() == ["{short_river}", "{twins} You’re here", "{long}"]
+  her.go_back_to(long)
+  expect her.notebooks() == before
+  her.mark_points(Choice { number: 4242, length: :long }, [5])
+  expect her.read_list() == ["{long} You’re here", "{short_river}", "{twins}"]
+}
