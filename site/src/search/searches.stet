@@ -2,6 +2,7 @@
 import ../river/river { Choice }
 import ./logbook { Logbook }
 import ./shelf as shelves { choice_in, title_of }
+import ./standing { Outline, Standing }
 
 // `recent` has the rivers that she has added a mark or a cast to, with the latest at its end.
 pub fn note_addition(edit recent: List<Choice>, choice: Choice) {
@@ -9,6 +10,7 @@ pub fn note_addition(edit recent: List<Choice>, choice: Choice) {
   recent.push(choice)
 }
 
+// This goes by what's saved alone, since making every river would take too long.
 pub fn list(shelf: Map<Text, Logbook>, recent: [Choice]) -> List<Choice> {
   var searched = Set<Choice>()
   for title, _ in shelf {
@@ -23,6 +25,23 @@ fn has_entry(shelf: Map<Text, Logbook>, choice: Choice) -> Bool {
   is_redrawn = shelf.has(title_of(choice, true))
   logbook = shelf.get(title_of(choice, is_redrawn)) else return false
   not logbook.entries.is_empty()
+}
+
+// A river's outline may show that its notebook is blank after all, as when all her marks are from
+// before it was redrawn.
+pub fn without_blanks(
+  listed: [Choice],
+  shelf: Map<Text, Logbook>,
+  outlines: Map<Choice, Outline>,
+) -> List<Choice> {
+  listed.filter(choice => {
+    outline = outlines.get(choice) else return true
+    standing_on(shelf, choice, outline) is not none
+  })
+}
+
+pub fn standing_on(shelf: Map<Text, Logbook>, choice: Choice, outline: Outline) -> Standing? {
+  outline.standing(try shelf.get(title_of(choice, outline.is_redrawn)))
 }
 
 // Rivers that she hasn't added to since there was a list have no turn, and come last.

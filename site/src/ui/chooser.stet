@@ -2,7 +2,7 @@
 import widgets/dialog
 import ../river/river { Choice, Length, RiverNumber }
 import ./address
-import ./game
+import ./searched
 import ./your_rivers { YourRivers }
 
 pub view Chooser(on.close) {
@@ -49,6 +49,6 @@ pub view Chooser(on.close) {
         <button class="primary" disabled={@number is none}>"Set out"</button>
       </footer>
     </form>
-    if not game.searched.is_empty() { <YourRivers on.choose={go_back_to(value)}/> }
+    if not searched.rivers.is_empty() { <YourRivers on.choose={go_back_to(value)}/> }
   </dialog.Dialog>
 }

@@ -23,7 +23,8 @@ live shelf = storage.slot("logbooks", @earlier_shelf, from_text: read_shelf, are
 
 // The order of her rivers is saved apart from them, so that an earlier version of the page keeps it.
 live recent = storage.slot("recent-rivers", List<Choice>(), area: :unsent)
-pub live searched = searches.list(@shelf.value, @recent.value)
+pub live recent_rivers = @recent.value
+pub live logbooks = @shelf.value
 
 live title = title_of(address.choice, @river.is_redrawn)
 pub live logbook: Logbook = @shelf.value.get(@title) else Logbook()

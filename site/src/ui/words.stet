@@ -6,6 +6,7 @@ import ../search/fishing { Catch, Haul, Refusal }
 import ../search/hint
 import ../search/logbook { Logbook, Outcome }
 import ../search/mystery { Haunt, Mystery }
+import ../search/standing { Standing }
 import ../search/things { excuse }
 import ../search/traits { reach_of }
 
@@ -81,7 +82,7 @@ pub fn hooked(mystery: Mystery) -> Text {
 }
 
 pub fn figures_at_catch(river: River, caught: Catch) -> Text {
-  marked = "{caught.marked} of {river.points.size} points marked"
+  marked = points_marked(caught.marked, river.points.size)
   "with {marked}, after {empty_casts(caught.empty_casts)}, {setbacks(caught.misses, caught.hints)}"
 }
 
@@ -90,6 +91,17 @@ pub fn figures_at_finish(logbook: Logbook) -> Text {
   casts = if logbook.casts.is_empty() { "" } else { "{empty_casts(logbook.casts.size)}, " }
   "after {casts}{setbacks(logbook.misses, logbook.hints)}"
 }
+
+pub fn about_standing(standing: Standing) -> Text {
+  match standing {
+    :searching(marked, total) => points_marked(marked, total)
+    :hooked(eddy, marked, total) => "Hooked in {eddy}, {points_marked(marked, total)}"
+    :finished(eddy, true) => "Finished: hooked in {eddy}"
+    :finished(eddy, false) => "Finished: found in {eddy}"
+  }
+}
+
+fn points_marked(marked: Int, total: Int) -> Text { "{marked} of {total} points marked" }
 
 fn empty_casts(count: Int) -> Text { count.with_noun("empty cast", "empty casts") }
 

@@ -16,4 +16,5 @@ li { margin: 0 }
   cursor: pointer;
 }
 .line:hover { background: var(--paper) }
+.standing { flex-basis: 100%; color: var(--faded-ink); font-size: 0.88rem }
 .here { color: var(--red-ink); font-style: italic }

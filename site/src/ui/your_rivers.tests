@@ -63,7 +63,7 @@ test "a mark lists its river, and a miss or a hint doesn't" {
   her.click(pier_nose)
   her.open_list()
   expect her.tab.is_visible("Your rivers")
-  expect her.lines() == ["{short_river} You’re here"]
+  expect her.lines() == ["{short_river} You’re here 1 of 15 points marked"]
 }
 
 test "a line is chosen by keyboard, and Back returns from its river" {
@@ -79,7 +79,8 @@ test "a line is chosen by keyboard, and Back returns from its river" {
   her.mark_points(medium, [0, 1])
   before = her.notebooks()
   her.open_list()
-  expect her.lines() == ["{medium_river} You’re here", "{short_river}"]
+  expect her.lines()
+    == ["{medium_river} You’re here 2 of 24 points marked", "{short_river} 1 of 15 points marked"]
   her.tab.focus("Set out")
   for key in ["tab", "tab", "enter"] { her.tab.press(key) }
   wait(1s)
@@ -119,27 +120,48 @@ test "a new mark moves a river up, and a repeat, a miss, a hint or a refused cas
   her.tab.press("c")
   expect her.message().starts_with("The cross isn’t in a charted eddy.")
   her.tab.click("Hint")
-  expect her.read_list() == ["{medium_river}", "{short_river} You’re here"]
+  expect her.read_list()
+    == ["{medium_river} 2 of 24 points marked", "{short_river} You’re here 1 of 15 points marked"]
   her.tab.reload()
   wait(500ms)
   her.click_pixel(Searcher { tab: her.tab }.pixel_of(pier_tail))
-  moved = ["{short_river} You’re here", "{medium_river}"]
+  moved = [
+    "{short_river} You’re here 2 of 15 points marked",
+    "{medium_river} 2 of 24 points marked",
+  ]
   expect her.read_list() == moved
   her.tab.reload()
   expect her.read_list() == moved
 }
 
-test "a cast moves its river up, whether it's empty or not" {
+test "a cast moves its river up, and only one that hooks the boot names its eddy" {
   set_time_limit(240s)
   var her = come_back_to(`{"1-short":{"entries":[0,2]},"1-medium":{"entries":[0,1]}}`)
-  charting = each([13, 14], [6, 7])
+  (charting, news) = each(([13, 14], "Hooked in The Slow Waltz, "), ([6, 7], ""))
   her.mark_points(Choice {}, charting)
   her.go_back_to(medium_river)
   her.mark_points(medium, [2])
   her.go_back_to(short_river)
-  expect her.read_list()[0] == "{medium_river}"
+  expect her.read_list()[0] == "{medium_river} 3 of 24 points marked"
   her.tab.click("Cast here")
-  expect her.read_list() == ["{short_river} You’re here", "{medium_river}"]
+  expect her.read_list() == [
+    "{short_river} You’re here {news}4 of 15 points marked",
+    "{medium_river} 3 of 24 points marked",
+  ]
+}
+
+test "after the boot is hooked, a line has today's count, until the map is finished" {
+  set_time_limit(240s)
+  var her = come_back_to(`{"1-short":{"entries":[0,2,13,14]}}`)
+  her.tab.click("Cast here")
+  her.tab.reload()
+  wait(500ms)
+  her.mark_points(Choice {}, [1])
+  expect her.read_list()
+    == ["{short_river} You’re here Hooked in The Slow Waltz, 5 of 15 points marked"]
+  expect her.tab.has_text(css(".ending p"), "with 4 of 15 points marked")
+  her.mark_points(Choice {}, [3, 4, 5, 6, 7, 8, 9, 10, 11, 12])
+  expect her.read_list() == ["{short_river} You’re here Finished: hooked in The Slow Waltz"]
 }
 
 test "an open list follows what another tab marks, or starts again" {
@@ -149,11 +171,12 @@ test "an open list follows what another tab marks, or starts again" {
   var him = arrive(address: "/?river=1&length=medium")
   him.mark_points(medium, [2])
   wait(500ms)
-  expect her.lines() == ["{medium_river}", "{short_river} You’re here"]
+  expect her.lines()
+    == ["{medium_river} 3 of 24 points marked", "{short_river} You’re here 1 of 15 points marked"]
   him.tab.click("Start again")
   him.tab.click("Rub them out")
   wait(500ms)
-  expect her.lines() == ["{short_river} You’re here"]
+  expect her.lines() == ["{short_river} You’re here 1 of 15 points marked"]
 }
 
 test "a mark keeps the order that another tab has saved, even before this one hears of it" {
@@ -174,12 +197,35 @@ test "rivers from before there was a list come last, until she adds to them" {
   )
   twins = "River 152 · An afternoon"
   long = "River 4242 · A whole day out"
+  (two, found) = ("2 of 15 points marked", "Finished: found in The Cauldron")
   before = her.notebooks()
-  expect her.read_list() == ["{short_river} You’re here", "{twins}", "{long}"]
+  expect her.read_list()
+    == ["{short_river} You’re here {two}", "{twins} {found}", "{long} 5 of 37 points marked"]
   her.go_back_to(twins)
-  expect her.read_list() == ["{short_river}", "{twins} You’re here", "{long}"]
+  expect her.read_list()
+    == ["{short_river} {two}", "{twins} You’re here {found}", "{long} 5 of 37 points marked"]
   her.go_back_to(long)
   expect her.notebooks() == before
   her.mark_points(Choice { number: 4242, length: :long }, [5])
-  expect her.read_list() == ["{long} You’re here", "{short_river}", "{twins}"]
+  expect her.read_list()
+    == ["{long} You’re here 6 of 37 points marked", "{short_river} {two}", "{twins} {found}"]
+}
+
+test "a redrawn river is listed by the marks that its notebook shows, and by no others" {
+  set_time_limit(120s)
+  her = come_back_to(`{"18958-short":{"entries":[0,1,2]},"2-short":{"entries":[-1,99]}}`)
+  her.open_list()
+  expect not her.tab.is_visible("Your rivers")
+  both = `{"18958-short":{"entries":[0,1,2]},"18958-short-redrawn":{"entries":[4]}}`
+  her.tab.store(:unsent, "logbooks", both)
+  wait(500ms)
+  total = generate(Choice { number: 18_958 }).points.size
+  expect her.lines() == ["River 18958 · A short stroll 1 of {total} points marked"]
+}
+
+test "how a search stands fills in when she's offline too" {
+  set_time_limit(120s)
+  her = come_back_to(`{"1-medium":{"entries":[0,1]}}`)
+  her.tab.set_network(:offline)
+  expect her.read_list() == ["{medium_river} 2 of 24 points marked"]
 }
