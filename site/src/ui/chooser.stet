@@ -8,6 +8,7 @@ import ./your_rivers { YourRivers }
 pub view Chooser(on.close) {
   var number: RiverNumber? = RiverNumber.of(2 + Random.below(99_998))
   var length = address.choice.length
+  live has_list = not searched.rivers.is_empty()
 
   fn set_out() {
     address.go_to(Choice { number: @number else return, length: @length })
@@ -19,7 +20,7 @@ pub view Chooser(on.close) {
     on.close()
   }
 
-  <dialog.Dialog aria-label="Another river" on.close={on.close()}>
+  <dialog.Dialog aria-label="Another river" class.with-list={@has_list} on.close={on.close()}>
     <form on.submit={set_out()}>
       <h2>"Another river"</h2>
       <p>"You’re on river {address.choice.number}. Its notebook is kept, should you come back."</p>
@@ -37,7 +38,7 @@ pub view Chooser(on.close) {
           </label>
         }
       </fieldset>
-      <label>
+      <label class="river-number">
         "River number"
         <input inputmode="numeric" value={edit @number}/>
       </label>
@@ -49,6 +50,6 @@ pub view Chooser(on.close) {
         <button class="primary" disabled={@number is none}>"Set out"</button>
       </footer>
     </form>
-    if not searched.rivers.is_empty() { <YourRivers on.choose={go_back_to(value)}/> }
+    if @has_list { <YourRivers on.choose={go_back_to(value)}/> }
   </dialog.Dialog>
 }

@@ -1,5 +1,7 @@
+/* Where room is short, the list gives way before the form does. */
+.your-rivers { display: flex; flex: 1 1000 auto; flex-direction: column; min-width: 0; min-height: 6rem }
 h3 { margin: 0; padding-bottom: 0.3rem; border-bottom: 1px solid var(--ink); font-size: 1.05rem }
-ul { max-height: 12rem; margin: 0; padding: 0; overflow-y: auto; list-style: none }
+ul { max-height: 26.5rem; margin: 0; padding: 0; overflow-y: auto; list-style: none }
 li { margin: 0 }
 
 .line {

@@ -1,4 +1,4 @@
-import test_tabs { css, wait }
+import test_tabs { BoundingBox, css, wait }
 import ../river/point { Point }
 import ../river/river { generate }
 import ../searcher { Searcher, arrive, first_whirl, pier_nose, pier_tail, running_water }
@@ -228,4 +228,60 @@ test "how a search stands fills in when she's offline too" {
   her = come_back_to(`{"1-medium":{"entries":[0,1]}}`)
   her.tab.set_network(:offline)
   expect her.read_list() == ["{medium_river} 2 of 24 points marked"]
+}
+
+fn one_mark_on_each(count: Int) -> Text {
+  "\{" + List.filled_by(count, i => "\"{i + 1}-short\":\{\"entries\":[0]}").join(",") + "}"
+}
+
+fn lies_within(inner: BoundingBox, outer: BoundingBox) -> Bool {
+  outer.x <= inner.x
+    and inner.x + inner.width <= outer.x + outer.width + 1.0
+    and outer.y <= inner.y
+    and inner.y + inner.height <= outer.y + outer.height + 1.0
+}
+
+fn Searcher.can_reach_the_form(self) -> Bool {
+  form = @tab.bounding_box(css("dialog form"))
+  lies_within(form, @tab.bounding_box(css("html")))
+    and lies_within(@tab.bounding_box("River number"), form)
+    and lies_within(@tab.bounding_box("Set out"), form)
+}
+
+test "on a phone, a hundred rivers scroll, and keep neither the form waiting nor out of reach" {
+  set_time_limit(240s)
+  her = come_back_to(one_mark_on_each(100))
+  (width, height) = each((360, 640), (740, 360), (568, 280))
+  her.tab.resize(width, height)
+  her.tab.click("Another river")
+
+  // No time has passed, so no other river has been made yet.
+  expect her.can_reach_the_form()
+  her.tab.type("River number", "777")
+  expect her.tab.is_enabled("Set out") and her.lines()[1] == "River 2 · A short stroll …"
+
+  list = css(".your-rivers ul")
+  for _ in 0..2 {
+    her.tab.scroll_by(list, 0.0, 9000.0)
+    wait(500ms)
+  }
+
+  last = line_of("River 100 ")
+  total = generate(Choice { number: 100 }).points.size
+  expect her.tab.texts(last) == ["River 100 · A short stroll 1 of {total} points marked"]
+  expect lies_within(her.tab.bounding_box(last), her.tab.bounding_box(css("dialog[open]")))
+  expect her.can_reach_the_form() and not her.tab.overflows_horizontally(list)
+  her.tab.click(last)
+  expect her.tab.address() == "/?river=100&length=short"
+}
+
+test "Tab reaches lines that weren't drawn when the dialog opened" {
+  set_time_limit(240s)
+  her = come_back_to(one_mark_on_each(100))
+  her.open_list()
+  expect her.lines().size < 20
+  her.tab.focus("Set out")
+  for _ in 0..40 { her.tab.press("tab") }
+  her.tab.press("space")
+  expect her.tab.address() == "/?river=40&length=short"
 }
