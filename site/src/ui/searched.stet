@@ -8,6 +8,7 @@ import ./game
 
 // A river's outline is made when its line is first drawn.
 var outlines = Map<Choice, Outline>()
+var last_busy_frame = 0.0
 
 live saved = searches.list(game.logbooks, game.recent_rivers)
 pub live rivers = searches.without_blanks(@saved, game.logbooks, @outlines)
@@ -28,10 +29,13 @@ pub fn look_up(choice: Choice) {
   @outlines[choice] = outline
 }
 
-// A worker's script can't be loaded offline. The page then makes the river, in a turn of its own.
+// A worker's script can't be loaded offline. The page then makes the rivers itself, one to a frame,
+// so that it still hears her in between.
 fn make_outline(choice: Choice) -> Outline {
   if await worker.run(() => outline_of(choice)) is some(outline) { return outline }
-  await sleep(100ms)
+  var frame = await Window.next_frame()
+  while frame == @last_busy_frame { frame = await Window.next_frame() }
+  @last_busy_frame = frame
   outline_of(choice)
 }
 

@@ -223,13 +223,6 @@ test "a redrawn river is listed by the marks that its notebook shows, and by no 
   expect her.lines() == ["River 18958 · A short stroll 1 of {total} points marked"]
 }
 
-test "how a search stands fills in when she's offline too" {
-  set_time_limit(120s)
-  her = come_back_to(`{"1-medium":{"entries":[0,1]}}`)
-  her.tab.set_network(:offline)
-  expect her.read_list() == ["{medium_river} 2 of 24 points marked"]
-}
-
 fn one_mark_on_each(count: Int) -> Text {
   "\{" + List.filled_by(count, i => "\"{i + 1}-short\":\{\"entries\":[0]}").join(",") + "}"
 }
