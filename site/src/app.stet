@@ -1,5 +1,6 @@
 // Where Lost Boots Go: chart a river's eddies, and find the one that holds the boot.
 import widgets/dialog
+import ./ui/cover { Cover }
 import ./ui/game
 import ./ui/keys
 import ./ui/notebook { Notebook }
@@ -12,6 +13,7 @@ view Page() {
   <main class="light" on.keydown={keys.press(event)}>
     <Stage/>
     <Notebook/>
+    <Cover/>
     <dialog.ConfirmDialog/>
   </main>
 }

@@ -1,6 +1,7 @@
 // The list of the rivers that she has searched.
 import ../river/river { Choice }
 import ./address
+import ./cover
 import ./searched
 import ./words
 
@@ -18,7 +19,12 @@ pub view YourRivers(on.choose: Choice) {
 view Line(choice: Choice, on.choose) {
   task fill_in { await searched.look_up(choice) }
 
-  <button class="plain line" on.click={on.choose()}>
+  fn choose(click: PointerEvent) {
+    cover.put_under(click)
+    on.choose()
+  }
+
+  <button class="plain line" on.click={choose(event)}>
     <b>{words.name_of(choice)}</b>
     if choice == address.choice { <small class="here">"You’re here"</small> }
     <span class="standing">

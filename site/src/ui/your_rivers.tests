@@ -278,3 +278,24 @@ test "Tab reaches lines that weren't drawn when the dialog opened" {
   her.tab.press("space")
   expect her.tab.address() == "/?river=40&length=short"
 }
+
+test "the second click of a double click on a line doesn't land on the map" {
+  set_time_limit(120s)
+  her = come_back_to(one_mark_on_each(4))
+  before = her.notebooks()
+  her.open_list()
+  box = her.tab.bounding_box(line_of("River 4"))
+  her.tab.point_at(line_of("River 4"), 10.0, 10.0)
+  for _ in 0..2 {
+    her.tab.pointer_down()
+    her.tab.pointer_up()
+    wait(250ms)
+  }
+
+  expect her.tab.address() == "/?river=4&length=short" and her.notebooks() == before
+
+  // A click there does count once the moment has passed.
+  wait(1s)
+  her.click_pixel(Point(box.x, box.y) + 10.0)
+  expect her.notebooks() != before
+}
