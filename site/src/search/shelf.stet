@@ -17,6 +17,10 @@ pub fn choice_in(title: Str) -> Choice? {
   Choice { number: try RiverNumber.of(try number.to_int()), length: try Length.from_name(length) }
 }
 
+pub proof fn title_names_its_river(choice: Choice, is_redrawn: Bool) {
+  claim choice_in(title_of(choice, is_redrawn)) == choice
+}
+
 // The keys are the rivers' titles, such as "1-short". A logbook that can't be read is left out.
 pub fn read_shelf(text: Str) -> Map<Text, Logbook>? {
   json.try_decode<Map<Text, Logbook>>(text) else try salvage(text)

@@ -1,5 +1,6 @@
 // How the search of one river stands.
 import ../river/river { River }
+import ./fishing { catch_in, is_boot_up }
 import ./logbook { Logbook }
 import ./mystery { Mystery }
 
@@ -25,10 +26,37 @@ pub fn Outline.standing(self, logbook: Logbook) -> Standing? {
   marked = logbook.entries.count(id => 0 <= id < @point_count)
   if marked == 0 { return none }
   is_hooked = logbook.has_cast_into(@hiding_place)
-  if marked == @point_count { return :finished(@hiding_name, is_hooked) }
+  is_finished = List.filled_by(@point_count, id => id).all(id => logbook.has(id))
+  if is_finished { return :finished(@hiding_name, is_hooked) }
   if is_hooked {
     :hooked(@hiding_name, marked, @point_count)
   } else {
     :searching(marked, @point_count)
+  }
+}
+
+// A line says what that river's own notebook would, and so never gives the boot away.
+pub proof fn standing_agrees_with_notebook(river: River, mystery: Mystery, logbook: Logbook) {
+  spec standing = Outline(river, mystery).standing(logbook)
+  spec marks = logbook.entries.count(id => 0 <= id < river.points.size)
+  spec hiding_name = mystery.haunts[mystery.hiding_place].name
+  spec is_caught = catch_in(mystery, logbook) is not none
+  claim match standing {
+    none => marks == 0
+    some(:searching(marked, total)) => marked == marks
+      and marks > 0
+      and total == river.points.size
+      and not is_boot_up(river, mystery, logbook)
+    some(:hooked(eddy, marked, total)) => eddy == hiding_name
+      and marked == marks
+      and total == river.points.size
+      and is_caught
+      and not logbook.has_finished(river)
+    some(:finished(eddy, is_hooked)) =>
+      eddy == hiding_name and is_hooked == is_caught and logbook.has_finished(river)
+  }
+
+  claim if standing is some(:hooked(_, _, _) | :finished(_, _)) {
+    is_boot_up(river, mystery, logbook)
   }
 }

@@ -21,7 +21,7 @@ var earlier_shelf = read_shelf(Storage.get(:local, "logbooks") else "") else Map
 // Each river has its own logbook, which every tab shares. Only this area outlasts a crash.
 live shelf = storage.slot("logbooks", @earlier_shelf, from_text: read_shelf, area: :unsent)
 
-// The order of her rivers is saved apart from them, so that an earlier version of the page keeps it.
+// The order of her rivers is saved by itself, where an earlier version of the page can't drop it.
 live recent = storage.slot("recent-rivers", List<Choice>(), area: :unsent)
 pub live recent_rivers = @recent.value
 pub live logbooks = @shelf.value
@@ -121,7 +121,9 @@ pub fn cast(place: Point) -> Haul {
   haul
 }
 
-fn put_first(choice: Choice) { @recent.change(it => searches.note_addition(edit it, choice)) }
+fn put_first(choice: Choice) {
+  @recent.change(it => searches.note_addition(edit it, choice))
+}
 
 pub fn can_cast_into(eddy: Int) -> Bool {
   fishing.refusal(@river, @mystery, @logbook, eddy) is none
