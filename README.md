@@ -16,7 +16,7 @@ It's written in Stet, whose pages are experimental. This one has been tried only
     stet prove
     stet release        # writes the site to site/dist
 
-Tabs share their notebooks, with one limit. All the logbooks are saved as one value, so if two tabs save within a fraction of a second, a mark or a cast may be lost, even on different rivers.
+Tabs share their notebooks, with one limit. All the logbooks are saved as one value, so if two tabs save within a fraction of a second, a mark or a cast may be lost, even on different rivers. So may a river's move to the top of the list.
 
 ## Fishing
 
@@ -43,7 +43,7 @@ The current is one function, which gives each place a level. Water runs along li
 | In site/src | |
 |-|-|
 | river/ | The current, its still points, borders and eddies, and the generator |
-| search/ | The logbook, the clues, fishing, the camera, what's afloat and where the flag goes |
+| search/ | The logbook, the clues, fishing, the list of rivers, the camera, what's afloat and where the flag goes |
 | paint/ | Drawing on the canvas |
 | ui/ | The page's state and views |
 
@@ -78,6 +78,10 @@ A drifter that never moved would meet all of that, so it's tested that they slid
 
 **The boot shows once it's hooked or the map is finished.** It's proved that a map is finished exactly when every point is marked, that the ink which raises the boot doesn't run until it's hooked or the map is finished, that no clue denies a trait of the boot's eddy, and that this eddy is never crossed off, whatever she casts. Working out an eddy's traits is only tested, against watching it. So is that each clue's words are true, that the clues together rule out all the other eddies, and that the boot does rise and is painted. No check covers everything else that might give its eddy away.
 
+**Her rivers are listed once each, latest first.** It's proved that the list which is made from her saves has just the rivers whose logbooks have an entry, that it has none twice, and that it follows the saved order, and then number and length. It's proved that putting a river first leaves the others in their order. That only a new mark or a cast does so is tested. So are picking the right logbook for a redrawn river, dropping a line whose notebook turns out to be blank, keeping the order across reloads and tabs, and that looking and choosing change no notebook.
+
+**A line agrees with its notebook.** It's proved that, given a river and its logbook, the count is that of the points marked, that the line says hooked or finished exactly when the notebook would, and that it names the boot's eddy only once the boot is up. Giving each line its own river and logbook, the words, and the dialog's fit on a phone are tested. How soon the dialog opens, and filling in the lines offline, were only tried by hand.
+
 **The flag hides no mark or eddy.** This is tested, on a desktop and a phone, with the map seen whole and from close by. On a phone, pins can hem the boot's eddy in, and the flag's thin pole then passes behind a pin or across another eddy. That's about one long river in 500 when the phone is upright, and one in 50 on its side.
 
 **Foam shows only near the view.** It's proved that after each frame every speck is in the glass, or in a fixed margin round it. The size of the glass, and that no foam is painted outside it, are tested.
@@ -98,10 +102,15 @@ Tests of generated rivers try a few hundred of them, and not all. Page tests rea
 - "Cast here" takes the view to that eddy, so that the cast is seen. An empty cast with C leaves the view where it is.
 - A saved mark is a position in the river's list of points, and a saved cast is one in its list of eddies. A change to the generator therefore needs a new storage key.
 - A version of the page from before fishing drops every cast when it saves, as it would after a rollback or in a tab that was never reloaded. The marks stay, so those hooks come back.
+- The order of "Your rivers" is saved under a key of its own, so the logbooks are saved as they always were. A mark that's made in an earlier version of the page lists its river, but doesn't move it.
+- To say how a search stands, the page has to make that river. A worker does so when the line is first drawn. Offline, the page does it itself, and stutters for a few seconds.
+- A few rivers were once redrawn, and marks from before then aren't in their notebooks. That only shows once the river is made, so a river with no other marks is listed for a moment, and then goes.
+- For half a second after a line is chosen, a click at the same spot does nothing, so that a double click can't mark the river.
 
 ## Stet's parts
 
-The page uses the starter's look, icons, extra/gestures, the buttons of extra/zoomable, and the dialog, shortcuts and tooltips widgets. It leaves out two that might seem to fit:
+The page uses the starter's look, icons, extra/gestures, the buttons of extra/zoomable, and the dialog, shortcuts and tooltips widgets. It leaves out three that might seem to fit:
 
 - extra/zoomable's frame enlarges a finished picture, and stops at its edges. Here the canvas is repainted at each scale, and the glass in the middle has to reach every edge, so it's built on extra/gestures.
 - Toasts go away by themselves, but what the page says about a mark is often an instruction. So that stays in a status line until the next one.
+- extra/data_table is for columns that people sort and filter. "Your rivers" has one fixed order, and each line is one button, so it's a plain list with `row_height`.
