@@ -49,46 +49,80 @@ The current is one function, which gives each place a level. Water runs along li
 
 ## The rules
 
-The generator proposes rivers at random, checks each, and throws away any that fails. So what's proved of every river is that none gets past those checks. That the generator ever finds one is only tested.
+Three limits apply to all of these.
+
+- **The proofs are about rivers and logbooks, and not the screen.** Handling clicks and keys, the words, the drawing, and saving across reloads and tabs are only tested.
+- **Rivers are made by trial.** The generator proposes them at random, and throws away any that fails its checks. So a proof about every river says that no bad one gets through. That the generator ever finds a good one is only tested.
+- **Tests try a few hundred rivers,** and not all.
 
 **Foam, borders and lost things follow the same current.** This is tested, not proved. On generated rivers, borders, tails of foam and lost things all go the way that the water does, and the things stay in their eddies. On the screen, specks move to where the current takes them, also after a change of river.
 
 **Nothing passes through rock.** This is checked on every step: a drifter refuses a move that would end on land or cut through a rock. It's proved that:
 
 - No step escapes that check.
-- A line that passes it stays out of the rock all along its length, however the rock is tilted, to within a two-thousandth of its radius. That's for rocks with radii from 30 to 200, and places within 5,000 of the origin. That generated rivers fit those limits is only tested.
-- Borders, the rims and circuits of eddies, and the finished map's streams have every point in the water, and no rock between one point and the next. This leaves out the straight joins from a border to the still points at its ends, and the piece that closes a rim. It's proved that a join is under 1.5 units long, and tested that these pieces stay off land.
-- Specks, leaves and their tails start out like that, and stay so while they're given the same current. Lost things start and stay in the water.
+- A step that passes it stays out of the rock all along its length, to within a two-thousandth of the rock's radius. That's for rocks with radii from 30 to 200, and places within 5,000 of the origin. That generated rivers fit those limits is only tested.
+- Borders, the rims and circuits of eddies, and the finished map's streams have every point in the water, and no rock between one point and the next. This leaves out the piece that closes a rim, and the joins, under 1.5 units long, from a border to the still points at its ends. It's tested that those stay off land.
+- Specks, leaves and their tails stay in the water and clear of rocks, as long as they're given their own river's current. Lost things start and stay in the water.
 
 A drifter that never moved would meet all of that, so it's tested that they slide round a rock and don't stick. A bank is checked only where a step ends. That no border cuts a bank in between is tested, and so is the room that a lost thing's picture needs.
 
-**A mark is classed from the flow around it,** by counting how the flow turns on a small ring round the point. It's proved that each point of every river has the class which that count gives, and that a ring in which no water heads upstream is never classed. That the count gives the right class is tested against a textbook's determinant.
+**A mark is classed from the flow around it,** by counting how the flow turns on a small ring round the point.
 
-**No still point is overlooked.** This is checked for each river as it's made, and isn't proved. The points have to add up as the Poincaré–Hopf theorem says, and a census then rules out all water that's more than a unit from one of them. The census supposes a limit on how sharply the current changes, which is tested. Tests also look for still points by a different method.
+- Proved: each point has the class which that count gives. If no water on the ring heads upstream, the count finds no still point.
+- Only tested: that the count gives the right class, against a textbook's method.
 
-**Each mark draws its own borders.** It's proved that each point has its own borders, which all begin at that point: four in open water, one on a shore, and none for a whirl. It's also proved that each whirl has just one eddy, whose rim goes round that whirl and no other point. Where the borders end, working out what a rim goes round, and the drawing are only tested.
+**No still point is overlooked.** This is checked for each river as it's made, and isn't proved. The numbers of whirls, dividing points and rocks have to balance, as the Poincaré–Hopf theorem says. A sweep of the river then rules out still water more than a unit from a known point. That sweep supposes a limit on how sharply the current changes, which is tested. Tests also look for still points by a different method.
 
-**Each point has one entry, however often it's marked.** It's proved that a logbook never has a point twice, that a mark finds a point exactly when one is within reach, that marking a new point adds it and loses no other, that each miss is counted once until the map is finished and none after, and that the lists for the notebook have each marked point once, under its own class. It's also proved that the page only calls `start_again`, which rubs out the marks, after a yes in a dialog. Turning a click into a place, measuring distance, drawing those lists, and saving across reloads and tabs are tested.
+**Each mark draws its own borders.**
 
-**Every map can be finished.** It's proved that each point is on the map and clear of the bridge, and that a mark within 25.99 of it, of a reach of 26, finds that point and no other, whatever she has cast. It's proved too that until the map is finished, there's an unmarked point for a hint to ring. That the glass can be dragged to each point, and where the ring goes, are tested.
+- Proved: each point has its own borders, which all begin there: four in open water, one on a shore, and none for a whirl. Each whirl has just one eddy, whose rim goes round that whirl and no other point.
+- Only tested: where the borders end, and working out what lies inside a rim.
 
-**She holds the hooks that she has freed, less those cast.** It's proved that a rock's hook is free exactly when the rock has points and all of them are marked, that a blank logbook holds none, and that no logbook holds fewer than none. It's proved that only a new point can gain her a hook, that a cast spends exactly one, and that neither a mark nor a cast can leave her with more casts than hooks freed. Which points belong to a rock, that every rock has some, drawing the hooks, and keeping the count across reloads and tabs are tested.
+**Each point has one entry, however often it's marked.**
 
-**A cast does what the rules of fishing say.** It's proved that a cast is refused for the first reason that applies and otherwise made, that a refusal changes nothing, and that a cast changes no mark, miss or hint. It's proved that an empty cast crosses off its own eddy and no other, and that hooking the boot records the figures of that moment, which no later mark, hint or cast changes. Working out what a rim encloses and whether an eddy is charted, the key, the buttons and the words are tested, and whole searches are compared with a plain model.
+- Proved: a logbook never has a point twice, and the notebook's lists have each marked point once, under its own class. A mark finds a point exactly when one is within reach. Marking a new point adds it, and loses no other. Each miss counts once, until the map is finished.
+- Only tested: measuring how far a mark is from a point.
 
-**The boot shows once it's hooked or the map is finished.** It's proved that a map is finished exactly when every point is marked, that the ink which raises the boot doesn't run until it's hooked or the map is finished, that no clue denies a trait of the boot's eddy, and that this eddy is never crossed off, whatever she casts. Working out an eddy's traits is only tested, against watching it. So is that each clue's words are true, that the clues together rule out all the other eddies, and that the boot does rise and is painted. No check covers everything else that might give its eddy away.
+**"Start again" asks first.** It's proved that it runs only after a yes in a dialog. No proof stops other code on the page from replacing a saved logbook, so it's only tested that your marks are otherwise kept.
 
-**Her rivers are listed once each, latest first.** It's proved that the list which is made from her saves has just the rivers whose logbooks have an entry, that it has none twice, and that it follows the saved order, and then number and length. It's proved that putting a river first leaves the others in their order. That only a new mark or a cast does so is tested. So are picking the right logbook for a redrawn river, dropping a line whose notebook turns out to be blank, keeping the order across reloads and tabs, and that looking and choosing change no notebook.
+**Every map can be finished.**
 
-**A line agrees with its notebook.** It's proved that, given a river and its logbook, the count is that of the points marked, that the line says hooked or finished exactly when the notebook would, and that it names the boot's eddy only once the boot is up. Giving each line its own river and logbook, the words, and the dialog's fit on a phone are tested. How soon the dialog opens, and filling in the lines offline, were only tried by hand.
+- Proved: each point is on the map and clear of the bridge. A mark reaches 26 units, and one within 25.99 of a point finds that point and no other, whatever you've cast. Until the map is finished, a hint has an unmarked point to ring.
+- Only tested: that the glass can be dragged to each point, and where the ring goes.
+
+**You hold the hooks that you've freed, less those cast.**
+
+- Proved: a rock's hook is free exactly when the rock has points and all of them are marked. You begin with none, and only a new point can gain you one. A cast spends exactly one, and you can't cast more than you've freed.
+- Only tested: which points belong to a rock, and that every rock has some.
+
+**A cast does what the rules of fishing say.**
+
+- Proved: a cast is refused for the first reason that applies, and is otherwise made. A refusal changes nothing, and a cast changes no mark, miss or hint. An empty cast crosses off its own eddy and no other. Hooking the boot records the figures of that moment, which no later mark, hint or cast changes.
+- Only tested: whether a place is inside a rim, and whether an eddy is charted. Whole searches are also compared with a plain model.
+
+**The boot shows once it's hooked or the map is finished.**
+
+- Proved: a map is finished exactly when every point is marked. The boot doesn't begin to rise until then, or until it's hooked. No clue denies a trait of the boot's eddy, such as its spin or its reach, and that eddy is never crossed off.
+- Only tested: working out an eddy's traits, that each clue's words are true, that the clues together rule out all the other eddies, and that the boot does rise. No check covers everything else that might give its eddy away.
+
+**Your rivers are listed once each, latest first.**
+
+- Proved: no river is listed twice. The list is sorted by the saved order, and then by number and length. Putting a river first leaves the others in their order.
+- Only tested: which rivers are listed. That covers telling whether a logbook has an entry, picking the right one for a redrawn river, and dropping the blank lines after the sort without losing or moving any other. It's also only tested that just a new mark or a cast moves a river, and that looking and choosing change no notebook.
+
+**A line agrees with its notebook.**
+
+- Proved: given a river and its logbook, the line's count is that of the points marked. It says hooked or finished exactly when the notebook would, and names the boot's eddy only once the boot is up.
+- Only tested: giving each line its own river and logbook, and the dialog's fit on a phone.
+- Only tried by hand: how soon the dialog opens, and filling in the lines offline.
 
 **The flag hides no mark or eddy.** This is tested, on a desktop and a phone, with the map seen whole and from close by. On a phone, pins can hem the boot's eddy in, and the flag's thin pole then passes behind a pin or across another eddy. That's about one long river in 500 when the phone is upright, and one in 50 on its side.
 
-**Foam shows only near the view.** It's proved that after each frame every speck is in the glass, or in a fixed margin round it. The size of the glass, and that no foam is painted outside it, are tested.
+**Foam shows only near the view.** It's proved that after each frame every speck is in the glass, or in a fixed margin round it. That foam fills the glass, the size of the glass, and that no foam is painted outside it are only tested.
 
 **Saved marks stay where they were made.** This is tested, by pinning the place and class of every point on 41 rivers of each length. It's also tested that one damaged logbook spares the rest, and that marks are kept in the storage area that outlasts a crash. No test kills the browser.
 
-Tests of generated rivers try a few hundred of them, and not all. Page tests read the notebook's text and the canvas's pixels. Nothing tests that the chimes are heard, or what they sound like.
+Page tests read the notebook's text and the canvas's pixels. Nothing tests that the chimes are heard, or what they sound like.
 
 ## Decisions
 
