@@ -1,13 +1,32 @@
 // Where Lost Boots Go: chart a river's eddies, and find the one that holds the boot.
 import widgets/dialog
+import ./ui/address
+import ./ui/chimes
 import ./ui/cover { Cover }
 import ./ui/game
 import ./ui/keys
 import ./ui/notebook { Notebook }
+import ./ui/recovery
 import ./ui/stage { Stage }
 
 // Marks are never rubbed out unless she has said that she's sure.
 claim before game.start_again() { dialog.confirm returned true }
+
+// Nothing is saved over what a crash took, until that has come back. The sound's switch and the
+// last river that was open are kept apart from her searches, and needn't wait.
+claim before game.mark(_) { recovery.is_over returned true }
+claim before game.cast(_) { recovery.is_over returned true }
+claim before game.ask_for_hint(_) { recovery.is_over returned true }
+claim before game.start_again() { recovery.is_over returned true }
+
+claim never uses Storage.set except [
+  game.mark,
+  game.cast,
+  game.ask_for_hint,
+  game.start_again,
+  chimes.toggle,
+  address.remember,
+]
 
 view Page() {
   <main class="light" on.keydown={keys.press(event)}>

@@ -30,8 +30,10 @@ const synonyms: List<Command<Action>> = [
 
 var listener = shortcuts.Listener()
 
+fn action_for(event: KeyEvent) -> Action? { @listener.press(event, commands + synonyms) }
+
 pub fn press(event: KeyEvent) {
-  chosen = @listener.press(event, commands + synonyms) else return
+  chosen = action_for(event) else return
 
   // A key that's held goes on moving the glass, but makes only one mark or cast, or asks for one
   // hint.
