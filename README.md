@@ -12,11 +12,22 @@ Someone dropped a boot off the bridge, and it is still circling somewhere. You h
 It's written in Stet, whose pages are experimental. This one has been tried only in Chromium.
 
     stet run --watch    # serves it at http://127.0.0.1:8080, and needs Node 22.15 or later
-    stet test           # needs Chromium too
+    stet test           # needs Chromium too, and --scripts adds the scripts in test/
     stet prove
     stet release        # writes the site to site/dist
 
-Tabs share their notebooks, with one limit. All the logbooks are saved as one value, so if two tabs save within a fraction of a second, a mark or a cast may be lost, even on different rivers. So may a river's move to the top of the list.
+## Saving
+
+Tabs share their notebooks, which outlast a crash. Only "Start again" takes away a mark or a cast that was saved, within the limits below.
+
+For a moment after the page opens, the browser may still be putting back what a crash took. Until it has, a mark, a cast, a hint or "Start again" is ignored, and the status line asks you to try again.
+
+- **Two tabs saving at once may lose a move.** All the logbooks are saved as one value, so if two tabs save within a fraction of a second, a mark or a cast may be lost, even on different rivers. So may a river's move to the top of the list.
+- **A rollback drops casts.** A version of the page from before fishing drops them all when it saves. The marks stay, so those hooks come back.
+- **An unreadable save, or a redrawn river, opens blank** without a notice.
+- **After a save fails and another tab saves,** the first tab needs a reload.
+- **Starting again in one tab** may bring back another tab's hint ring.
+- **A crash may take a move from just before it,** since the copy that outlasts one takes a moment to write. That copy is in IndexedDB. If the browser can't write or read it, a crash may take the last minute's moves.
 
 ## Fishing
 
@@ -51,7 +62,7 @@ The current is one function, which gives each place a level. Water runs along li
 
 Three limits apply to all of these.
 
-- **The proofs are about rivers and logbooks, and not the screen.** Handling clicks and keys, the words, the drawing, and saving across reloads and tabs are only tested.
+- **The proofs are about rivers and logbooks, and not the screen.** Except where it says otherwise below, handling clicks and keys, the words, the drawing, and saving across reloads and tabs are only tested.
 - **Rivers are made by trial.** The generator proposes them at random, and throws away any that fails its checks. So a proof about every river says that no bad one gets through. That the generator ever finds a good one is only tested.
 - **Tests try a few hundred rivers,** and not all.
 
@@ -120,7 +131,12 @@ A drifter that never moved would meet all of that, so it's tested that they slid
 
 **Foam shows only near the view.** It's proved that after each frame every speck is in the glass, or in a fixed margin round it. That foam fills the glass, the size of the glass, and that no foam is painted outside it are only tested.
 
-**Saved marks stay where they were made.** This is tested, by pinning the place and class of every point on 41 rivers of each length. It's also tested that one damaged logbook spares the rest, and that marks are kept in the storage area that outlasts a crash. No test kills the browser.
+**Saved marks stay where they were made.** This is tested, by pinning the place and class of every point on 41 rivers of each length. It's also tested that one damaged logbook spares the rest.
+
+**A move while the page opens costs you nothing that was saved.**
+
+- Proved: a mark, a cast, a hint and "Start again" each happen only after the page's check that it has waited for storage. Nothing else saves, apart from the sound's switch and the last river that was open.
+- Only tested: that the wait lasts until what a crash took is back, and that it ends. Stet's storage works that way today, but doesn't promise to. So test/killed_browser.mjs kills Chromium, and moves while the page reopens.
 
 Page tests read the notebook's text and the canvas's pixels. Nothing tests that the chimes are heard, or what they sound like.
 
@@ -135,7 +151,6 @@ Page tests read the notebook's text and the canvas's pixels. Nothing tests that 
 - The mark that finishes the map says only that, even if it also frees a hook or charts an eddy.
 - "Cast here" takes the view to that eddy, so that the cast is seen. An empty cast with C leaves the view where it is.
 - A saved mark is a position in the river's list of points, and a saved cast is one in its list of eddies. A change to the generator therefore needs a new storage key.
-- A version of the page from before fishing drops every cast when it saves, as it would after a rollback or in a tab that was never reloaded. The marks stay, so those hooks come back.
 - The order of "Your rivers" is saved under a key of its own, so the logbooks are saved as they always were. A mark that's made in an earlier version of the page lists its river, but doesn't move it.
 - To say how a search stands, the page has to make that river. A worker does so when the line is first drawn. Offline, the page does it itself, and stutters for a few seconds.
 - A few rivers were once redrawn, and marks from before then aren't in their notebooks. That only shows once the river is made, so a river with no other marks is listed for a moment, and then goes.

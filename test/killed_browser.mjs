@@ -102,6 +102,7 @@ for (const [figure, move] of Object.entries(earlyMoves)) {
   await tab.visit(firstRiver);
   await until(() => tab.shows(".notebook"));
   await move(tab);
+  assert.match((await tab.texts(".message"))[0], /^Your notebook was still opening/);
   await release();
   await expectAllKept(tab, figure);
   await browser.kill();

@@ -10,6 +10,7 @@ import ../search/mystery as mysteries { Mystery }
 import ../search/searches
 import ../search/shelf as shelves { read_shelf, title_of }
 import ./address
+import ./recovery
 import ./words
 
 pub live river = rivers.generate(address.choice)
@@ -83,6 +84,13 @@ fn tell_how_it_stands() {
   } else {
     words.welcome
   }
+}
+
+// Every move that may save something asks this first. She's told if it's too soon.
+pub fn admit_move() -> Bool {
+  if recovery.is_over() { return true }
+  @message = words.too_soon
+  false
 }
 
 pub fn start_again() {

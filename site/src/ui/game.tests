@@ -23,7 +23,7 @@ test "marks outlast a reload, and aren't entered again after it" {
   expect her.tallies() == ["1 of 4", "0 of 11"]
 }
 
-// A test can't kill the browser, so this looks in the area that Stet restores after a crash.
+// This looks in the area that Stet restores after a crash. test/killed_browser.mjs has a real one.
 test "marks are saved where they outlast a crash, along with those from an earlier version" {
   set_time_limit(120s)
   her = arrive()

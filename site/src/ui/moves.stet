@@ -12,6 +12,7 @@ pub fn tap(place: Point) {
 }
 
 fn mark(place: Point) {
+  if not game.admit_move() { return }
   before = game.logbook
   outcome = game.mark(place)
   chime = chime_for(outcome, before, game.logbook) else return
@@ -28,6 +29,7 @@ fn chime_for(outcome: Outcome, before: Logbook, after: Logbook) -> Chime? {
 }
 
 pub fn cast(place: Point) {
+  if not game.admit_move() { return }
   match game.cast(place) {
     :refused(_) => {}
     :empty(_) => chimes.play(:splash)
@@ -46,6 +48,7 @@ pub fn cast_into(eddy: Int) {
 }
 
 pub fn ask_for_hint() {
+  if not game.admit_move() { return }
   game.ask_for_hint(viewpoint.camera.center)
   if game.hint is some(hint) { viewpoint.look_at(hint.center(game.river)) }
 }
@@ -53,6 +56,7 @@ pub fn ask_for_hint() {
 pub action start_again() {
   skip if running
 
+  if not game.admit_move() { return }
   is_sure = await dialog.confirm(
     "Start this river again?",
     detail: "Its marks, borders and casts will be rubbed out.",

@@ -12,6 +12,8 @@ import ../search/traits { reach_of }
 
 pub const welcome = "Drag the map under the glass. Click where the foam stands still: the eye of a whirl, or where a stream divides. Free a rock’s hook, and you can fish for the boot."
 
+pub const too_soon = "Your notebook was still opening, so that didn’t count. Try it again."
+
 pub fn name_of(choice: Choice) -> Text { "River {choice.number} · {choice.length.label}" }
 
 // The logbook already has the mark.
