@@ -1,6 +1,7 @@
 // Plays the page as a person would, with the pointer.
 import test_tabs { BrowserTab, TestColor, css, open_tab, wait }
 import ./river/point { Point }
+import ./search/shelf { read_shelf }
 
 // Places on the first river.
 pub const pier_nose = Point(257.0, -96.0)
@@ -34,6 +35,37 @@ pub fn Searcher.click_pixel(self, pixel: Point) {
   @tab.pointer_up()
 }
 
+pub type Hand = mouse | finger
+
+// Clicks or taps whatever is at this place in the window.
+pub fn Searcher.poke(self, pixel: Point, hand: Hand = :mouse) {
+  top = if @tab.count(css("dialog[open]")) > 0 { css("dialog[open]") } else { css("html") }
+  box = @tab.bounding_box(top)
+  (x, y) = (pixel.x - box.x, pixel.y - box.y)
+  match hand {
+    :mouse => {
+      @tab.point_at(top, x, y)
+      @tab.pointer_down()
+      @tab.pointer_up()
+    }
+    :finger => {
+      @tab.finger_down(top, x, y)
+      @tab.finger_up()
+    }
+  }
+}
+
+pub fn Searcher.poke_twice(self, pixel: Point, hand: Hand = :mouse) {
+  @poke(pixel, hand: hand)
+  wait(150ms)
+  @poke(pixel, hand: hand)
+}
+
+pub fn Searcher.middle_of(self, target: Str) -> Point {
+  box = @tab.bounding_box(target)
+  Point(box.x + box.width / 2.0, box.y + box.height / 2.0)
+}
+
 pub fn Searcher.drag_to(edit self, place: Point) {
   if place.distance_to(@center) > 380.0 {
     @drag_to((place + @center) / 2.0)
@@ -64,6 +96,14 @@ pub fn Searcher.message(self) -> Text { @tab.texts(css(".message"))[0] }
 pub fn Searcher.tallies(self) -> List<Text> { @tab.texts(css(".chapter h2 span")) }
 
 pub fn Searcher.hooks(self) -> Text { @tab.texts(css(".hooks"))[0] }
+
+pub fn Searcher.notebooks(self) -> Text? { @tab.stored(:unsent, "logbooks") }
+
+// The misses that are saved, on all her rivers.
+pub fn Searcher.misses(self) -> Int {
+  shelf = read_shelf(@notebooks() else return 0) else panic("the logbooks can't be read")
+  shelf.values().sum(logbook => Int(logbook.misses))
+}
 
 pub fn Searcher.color_of(self, canvas: Str, place: Point) -> TestColor {
   pixel = @pixel_of(place)

@@ -49,8 +49,6 @@ fn Searcher.mark_points(edit self, choice: Choice, ids: [Int]) {
   for id in ids { @mark(points[id].at) }
 }
 
-fn Searcher.notebooks(self) -> Text? { @tab.stored(:unsent, "logbooks") }
-
 test "a mark lists its river, and a miss or a hint doesn't" {
   set_time_limit(120s)
   her = arrive()
