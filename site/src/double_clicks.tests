@@ -1,7 +1,7 @@
 // A double click does just what its first click does.
-import test_tabs { css, wait }
+import test_tabs { TestColor, css, wait }
 import ./river/point { Point }
-import ./searcher { Searcher, arrive, first_whirl }
+import ./searcher { Hand, Searcher, arrive, first_whirl, middle }
 
 with test_tabs
 
@@ -24,4 +24,109 @@ test "a double click on a dialog's button doesn't mark the river behind it" {
   her.tab.type("River number", "2")
   her.double_click("Set out")
   expect her.tab.address() == "/?river=2&length=short" and her.misses() == 0
+}
+
+// All that a click could change. The map's colors stand for the view.
+data Sight { notebooks: Text?, address: Text, words: List<Text>, map: List<TestColor> }
+
+fn Searcher.sight(self) -> Sight {
+  Sight {
+    notebooks: @notebooks(),
+    address: @tab.address(),
+    words: @tab.texts(css(".message, .notebook, dialog[open]")),
+    map: List.filled_by(8, i => {
+      @tab.color_at(css("#land"), 100.0 + 100.0 * F64(i), 150.0 + 70.0 * F64(i))
+    }),
+  }
+}
+
+// Where the second click lands, from the first, and how much later.
+table Rhythm | hand: Hand | wobble: Point      | gap: Duration {
+  quick      | :mouse     | Point(0.0, 0.0)    | 50ms
+  shaky      | :finger    | Point(12.0, -10.0) | 450ms
+}
+
+// Two searchers in different browsers. One clicks twice wherever the other clicks once.
+data Twins { once: Searcher, twice: Searcher, rhythm: Rhythm }
+
+// Each has a hook and a charted eddy, so a stray click could cost a cast too.
+fn Twins.new(rhythm: Rhythm) -> Twins {
+  twins = Twins { once: arrive(browser: "once"), twice: arrive(browser: "twice"), rhythm }
+  for her in [twins.once, twins.twice] {
+    her.tab.store(:unsent, "logbooks", `{"1-short":{"entries":[0,2,6,7]}}`)
+  }
+
+  wait(3s)
+  twins
+}
+
+fn Twins.press(self, button: Str) {
+  for her in [@once, @twice] { her.tab.click(button) }
+  wait(500ms)
+}
+
+fn Twins.expect_alike_after(self, pixel: Point) {
+  for her in [@once, @twice] { her.poke(pixel, hand: @rhythm.hand) }
+  wait(@rhythm.gap)
+  @twice.poke(pixel + @rhythm.wobble, hand: @rhythm.hand)
+  wait(2s)
+  expect @twice.sight() == @once.sight()
+}
+
+test "a double click on any button that closes a dialog does what one click does" {
+  set_time_limit(240s)
+  twins = Twins(each(Rhythm.quick, Rhythm.shaky))
+  for (opener, closer) in [
+    ("How to search", "Back to the river"),
+    ("Another river", "Stay here"),
+    ("Another river", css(".line")),
+    ("Start again", "Cancel"),
+    ("Start again", "Rub them out"),
+    ("Another river", "Set out"),
+  ] {
+    twins.press(opener)
+    if closer == "Set out" {
+      for her in [twins.once, twins.twice] { her.tab.type("River number", "2") }
+    }
+
+    twins.expect_alike_after(twins.once.middle_of(closer))
+    expect twins.once.tab.count(css("dialog[open]")) == 0
+  }
+}
+
+test "so does a double click outside a dialog, whatever lies there" {
+  set_time_limit(240s)
+  twins = Twins(each(Rhythm.quick, Rhythm.shaky))
+  (water, paper) = (middle - Point(250.0, 0.0), Point(60.0, 200.0))
+  buttons = ["Hint", "Another river", "Zoom in", "Cast here", "Start again"]
+  for pixel in [water, paper] + buttons.map(it => twins.once.middle_of(it)) {
+    twins.press("How to search")
+    twins.expect_alike_after(pixel)
+    expect twins.once.tab.count(css("dialog[open]")) == 0
+  }
+}
+
+test "once a dialog has closed, a click elsewhere or later counts, and so does a drag at once" {
+  set_time_limit(120s)
+  her = arrive()
+  her.click(first_whirl)
+  for misses, (offset, gap) in [(Point(-30.0, 0.0), 50ms), (Point(0.0, 0.0), 800ms)] {
+    her.tab.click("Another river")
+    wait(500ms)
+    pixel = her.middle_of("Stay here")
+    her.poke(pixel)
+    wait(gap)
+    her.poke(pixel + offset)
+    expect her.misses() == misses + 1
+  }
+
+  her.tab.click("Another river")
+  pixel = her.middle_of("Stay here")
+  her.poke(pixel)
+  before = her.sight()
+  her.tab.pointer_down()
+  her.tab.point_at("The river", pixel.x - 200.0, pixel.y)
+  her.tab.pointer_up()
+  wait(250ms)
+  expect her.sight().map != before.map
 }

@@ -18,8 +18,8 @@ pub const middle = Point(460.0, 400.0)
 // She keeps her own reckoning of where the glass is, so that tests don't lean on the page's camera.
 pub data Searcher { tab: BrowserTab, center: Point = Point(520.0, -160.0) }
 
-pub fn arrive(address: Str = "/") -> Searcher {
-  tab = open_tab(address)
+pub fn arrive(address: Str = "/", browser: Str = "tab") -> Searcher {
+  tab = open_tab(address, browser: browser)
   tab.set_frame_rate(4)
   wait(500ms)
   Searcher { tab }
