@@ -154,7 +154,7 @@ Page tests read the notebook's text and the canvas's pixels. Nothing tests that 
 - The order of "Your rivers" is saved under a key of its own, so the logbooks are saved as they always were. A mark that's made in an earlier version of the page lists its river, but doesn't move it.
 - To say how a search stands, the page has to make that river. A worker does so when the line is first drawn. Offline, the page does it itself, and stutters for a few seconds.
 - A few rivers were once redrawn, and marks from before then aren't in their notebooks. That only shows once the river is made, so a river with no other marks is listed for a moment, and then goes.
-- For half a second after a line is chosen, a click at the same spot does nothing, so that a double click can't mark the river.
+- For half a second after a click closes a dialog, a click within 24 pixels of it does nothing, so that a double click can't reach what lay behind. That time counts from when the page is next drawn, since making a river holds it up.
 
 ## Stet's parts
 

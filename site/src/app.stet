@@ -2,7 +2,7 @@
 import widgets/dialog
 import ./ui/address
 import ./ui/chimes
-import ./ui/cover { Cover }
+import ./ui/double_clicks
 import ./ui/game
 import ./ui/keys
 import ./ui/notebook { Notebook }
@@ -29,10 +29,9 @@ claim never uses Storage.set except [
 ]
 
 view Page() {
-  <main class="light" on.keydown={keys.press(event)}>
+  <main class="light" on.mount={double_clicks.intercept()} on.pointerdown={double_clicks.press(event)} on.pointerup={double_clicks.forget_if_elsewhere(event)} on.keydown={keys.press(event)}>
     <Stage/>
     <Notebook/>
-    <Cover/>
     <dialog.ConfirmDialog/>
   </main>
 }

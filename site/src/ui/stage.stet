@@ -3,6 +3,7 @@ import browser
 import extra/gestures
 import extra/zoomable/buttons
 import ../river/point { Point }
+import ./double_clicks
 import ./frames
 import ./game
 import ./moves
@@ -18,6 +19,10 @@ pub view Stage() {
     @is_over_glass = viewpoint.camera.shows(place_of(event))
   }
 
+  fn lift(event: PointerEvent) {
+    if @pointers.lift(event) and not double_clicks.is_second { moves.tap(place_of(event)) }
+  }
+
   <section class="stage" aria-label="Map">
     <canvas id="land" aria-hidden="true"></canvas>
     <canvas
@@ -29,7 +34,7 @@ pub view Stage() {
       on.mount={await frames.run(element)}
       on.pointerdown={if event.button == 0 { @pointers.press(event) }}
       on.pointermove={move(event)}
-      on.pointerup={if @pointers.lift(event) { moves.tap(place_of(event)) }}
+      on.pointerup={lift(event)}
       on.pointercancel={@pointers.cancel(event)}
       on.wheel.prevent={viewpoint.drag(gestures.wheel(event, always_zooms: true))}
       on.keydown.enter={if not event.repeat { moves.tap(viewpoint.aim) }}

@@ -1,7 +1,6 @@
 // The list of the rivers that she has searched.
 import ../river/river { Choice }
 import ./address
-import ./cover
 import ./searched
 import ./words
 
@@ -19,12 +18,7 @@ pub view YourRivers(on.choose: Choice) {
 view Line(choice: Choice, on.choose) {
   task fill_in { await searched.look_up(choice) }
 
-  fn choose(click: PointerEvent) {
-    cover.put_under(click)
-    on.choose()
-  }
-
-  <button class="plain line" on.click={choose(event)}>
+  <button class="plain line" on.click={on.choose()}>
     <b>{words.name_of(choice)}</b>
     if choice == address.choice { <small class="here">"You’re here"</small> }
     <span class="standing">

@@ -1,0 +1,62 @@
+// Keeps the second click of a double click from counting, once the first has closed a dialog. It
+// would otherwise be a mark, a miss or a press of whatever lay underneath.
+import browser
+import page
+import ../river/point { Point }
+
+// In milliseconds, from letting go to pressing again.
+const longest_gap = 500.0
+
+// In pixels. It's a little more than a finger strays between two taps.
+const widest_wobble = 24.0
+
+// A press at this spot in the window, up to this time, makes a double click.
+data FirstClick { at: Point, until: F64 }
+
+var first: FirstClick? = none
+
+// Whether the latest press was a second one. It can still begin a drag or a pinch.
+pub var is_second = false
+
+pub fn press(event: PointerEvent) {
+  forget_if_elsewhere(event)
+  @is_second = @first is some(first) and event.time_stamp <= first.until and not is_dialog_open()
+}
+
+pub fn forget_if_elsewhere(event: PointerEvent) {
+  spot = Point(event.client_x, event.client_y)
+  if @first is some(first) and first.at.distance_to(spot) > widest_wobble {
+    note_click_in_dialog.stop()
+    @first = none
+  }
+}
+
+// These hear each event before the element that it's for.
+pub fn intercept() {
+  window.on_click(event => click(event), capture: true)
+
+  // This leaves the focus where it is, and selects no text.
+  window.on_mousedown(event => if @is_second { event.prevent_default() }, capture: true)
+}
+
+fn click(event: browser.PointerEvent) {
+  is_from_key = event.detail == 0
+  if is_from_key { return }
+  if is_dialog_open() {
+    note_click_in_dialog(Point(event.client_x, event.client_y))
+  } else if @is_second {
+    event.stop_propagation()
+  }
+}
+
+// The time counts from the next frame, since making a river holds the page up.
+action note_click_in_dialog(at: Point) {
+  restart if running
+
+  @first = FirstClick { at, until: F64.max_value() }
+  _ = await Window.next_frame()
+  @first = FirstClick { at, until: window.performance.now() + longest_gap }
+}
+
+// An open dialog gets every click, even one that's outside it.
+fn is_dialog_open() -> Bool { page.exists("dialog[open]") }
