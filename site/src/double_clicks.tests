@@ -30,12 +30,14 @@ test "a double click on a dialog's button doesn't mark the river behind it" {
 data Sight { notebooks: Text?, address: Text, words: List<Text>, map: List<TestColor> }
 
 fn Searcher.sight(self) -> Sight {
+  box = @tab.bounding_box("The river")
   Sight {
     notebooks: @notebooks(),
     address: @tab.address(),
     words: @tab.texts(css(".message, .notebook, dialog[open]")),
     map: List.filled_by(8, i => {
-      @tab.color_at(css("#land"), 100.0 + 100.0 * F64(i), 150.0 + 70.0 * F64(i))
+      share = F64(i + 1) / 9.0
+      @tab.color_at(css("#land"), box.width * share, box.height * share)
     }),
   }
 }
@@ -129,4 +131,51 @@ test "once a dialog has closed, a click elsewhere or later counts, and so does a
   her.tab.pointer_up()
   wait(250ms)
   expect her.sight().map != before.map
+}
+
+test "a double click or tap on the paper of the whole map only sends the glass there" {
+  set_time_limit(120s)
+  (width, height, hand, from_cross) =
+    each((1280, 800, Hand.mouse, 220.0), (390, 844, Hand.finger, 130.0))
+  (once, twice) = (arrive(browser: "once"), arrive(browser: "twice"))
+  for her in [once, twice] {
+    her.tab.resize(width, height)
+    wait(250ms)
+    if hand == :mouse { her.tab.press("0") } else { her.tab.tap("Show all") }
+  }
+
+  wait(3s)
+  pixel = once.middle_of("The river") + Point(from_cross, 0.0)
+  before = once.sight()
+  once.poke(pixel, hand: hand)
+
+  // The glass has to be on its way by the second click.
+  twice.tab.set_frame_rate(20)
+  wait(250ms)
+  twice.poke_twice(pixel, hand: hand)
+  twice.tab.set_frame_rate(4)
+  wait(3s)
+  expect twice.misses() == 0 and twice.sight() == once.sight() and once.sight() != before
+}
+
+test "a double click in the glass is one miss or one mark" {
+  set_time_limit(120s)
+  her = arrive()
+  her.poke_twice(Point(600.0, 300.0))
+  expect her.misses() == 1
+  wait(1s)
+  her.poke(Point(600.0, 300.0))
+  expect her.misses() == 2
+  her.poke_twice(Point(522.0, 498.0))
+  expect her.message().starts_with("A whirl: Widow’s Wheel.")
+}
+
+test "quick clicks on two points mark both" {
+  set_time_limit(120s)
+  her = arrive()
+  her.poke(Point(522.0, 498.0))
+  wait(150ms)
+  her.poke(Point(514.0, 403.0))
+  expect her.tallies() == ["1 of 4", "1 of 11"]
+  expect her.message().starts_with("Widow’s Wheel is charted")
 }
