@@ -179,3 +179,67 @@ test "quick clicks on two points mark both" {
   expect her.tallies() == ["1 of 4", "1 of 11"]
   expect her.message().starts_with("Widow’s Wheel is charted")
 }
+
+test "a double click anywhere on the map does what one click does" {
+  set_time_limit(240s)
+  twins = Twins(each(Rhythm.quick, Rhythm.shaky))
+  (water, land, paper) = (Point(600.0, 300.0), Point(460.0, 160.0), Point(770.0, 400.0))
+  (new_point, old_point) = (Point(522.0, 498.0), Point(343.0, 502.0))
+
+  // A shaky second click lands in the notebook, on the button for the upper reach.
+  edge = Point(915.0, twins.once.middle_of(css(".reaches")).y)
+  for pixel in [water, land, new_point, old_point, paper, edge] { twins.expect_alike_after(pixel) }
+}
+
+test "each try is one miss, and a click that's elsewhere or later is another try" {
+  set_time_limit(240s)
+  hand = each(Hand.mouse, Hand.finger)
+  her = arrive()
+  var tries = 0
+  for (gap, x, y, is_new_try) in [
+    (0ms, 0.0, 0.0, true),
+    (100ms, 0.0, 0.0, false),
+    (100ms, 3.0, 2.0, false),
+    (600ms, 0.0, 0.0, true),
+    (490ms, -14.0, 14.0, false),
+    (600ms, 0.0, 0.0, true),
+    (510ms, 0.0, 0.0, true),
+    (50ms, 30.0, 0.0, true),
+    (50ms, 0.0, 0.0, true),
+    (50ms, 0.0, -30.0, true),
+  ] {
+    wait(gap)
+    her.poke(Point(600.0 + x, 300.0 + y), hand: hand)
+    if is_new_try { tries += 1 }
+    expect her.misses() == tries
+  }
+}
+
+test "a double click drops one leaf" {
+  set_time_limit(120s)
+  her = arrive()
+  place = Point(640.0, -250.0)
+  for is_first in [true, false] {
+    her.click(place)
+    wait(250ms)
+    color = her.color_of("#water", place + Point(7.0, 2.0))
+    expect (color.a == 255 and color.r > color.b + 80) == is_first
+    wait(240ms)
+  }
+}
+
+test "keys, drags and buttons all count, however quickly they follow a click or each other" {
+  set_time_limit(120s)
+  var her = arrive()
+  her.click_pixel(middle)
+  for _ in 0..2 { her.tab.press("m") }
+  expect her.misses() == 3
+  her.drag_to(first_whirl)
+  her.click_pixel(middle)
+  expect her.tallies() == ["1 of 4", "0 of 11"]
+  her.poke_twice(her.middle_of("Hint"))
+  expect (her.notebooks() else "").contains(`"hints":2`)
+  her.poke_twice(her.middle_of("Zoom in"))
+  wait(3s)
+  expect her.tab.is_disabled("Zoom in")
+}
