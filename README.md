@@ -4,7 +4,7 @@ Someone dropped a boot off the bridge, and it is still circling somewhere. You h
 
 - **Move** by dragging or with the arrow keys, or click the paper to send the glass there.
 - **Zoom** with the wheel, a pinch, or + and -. 0 shows the whole map.
-- **Mark** by clicking in the glass, or press M to mark at its cross. A miss drops a leaf, which shows where that water goes.
+- **Mark** by clicking in the glass, or press M to mark at its cross. A miss drops a leaf, which shows where that water goes. A double click or double tap does just what its first click does, on the map or in closing a dialog.
 - **Fish** with "Cast here" in a charted eddy's entry, or press C to cast at the cross. Each cast spends a hook, which you free by marking all of a pier's or a boulder's dividing points.
 - **Hint**, or H, rings the nearest point that's left. Ask again, and the ring closes in.
 - **Another river** offers 99,999 of them, in each of three lengths. The address names the river, and the browser keeps your marks and casts on each. Its list, "Your rivers", takes you back to any that you've searched.
@@ -154,7 +154,7 @@ Page tests read the notebook's text and the canvas's pixels. Nothing tests that 
 - The order of "Your rivers" is saved under a key of its own, so the logbooks are saved as they always were. A mark that's made in an earlier version of the page lists its river, but doesn't move it.
 - To say how a search stands, the page has to make that river. A worker does so when the line is first drawn. Offline, the page does it itself, and stutters for a few seconds.
 - A few rivers were once redrawn, and marks from before then aren't in their notebooks. That only shows once the river is made, so a river with no other marks is listed for a moment, and then goes.
-- For half a second after a click closes a dialog, a click within 24 pixels of it does nothing, so that a double click can't reach what lay behind. That time counts from when the page is next drawn, since making a river holds it up.
+- A double click's second press comes within half a second of letting go, and within 24 pixels. Both count from the last click that did something, so a third quick click is ignored too, and steady clicking still gets through. After a dialog closes, the time counts from when the page is next drawn, since making a river holds it up.
 
 ## Stet's parts
 

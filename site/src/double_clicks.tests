@@ -186,8 +186,9 @@ test "a double click anywhere on the map does what one click does" {
   (water, land, paper) = (Point(600.0, 300.0), Point(460.0, 160.0), Point(770.0, 400.0))
   (new_point, old_point) = (Point(522.0, 498.0), Point(343.0, 502.0))
 
-  // A shaky second click lands in the notebook, on the button for the upper reach.
-  edge = Point(915.0, twins.once.middle_of(css(".reaches")).y)
+  // From here, a shaky second click lands on the button.
+  button = twins.once.tab.bounding_box("Zoom in")
+  edge = Point(button.x - 8.0, button.y + 25.0)
   for pixel in [water, land, new_point, old_point, paper, edge] { twins.expect_alike_after(pixel) }
 }
 

@@ -31,7 +31,9 @@ test "a pier's last point frees its hook, once" {
   set_time_limit(240s)
   var her = arrive()
   expect her.snagged_hooks() == [true, true, true]
-  for _ in 0..2 { her.mark(pier_nose) }
+  her.mark(pier_nose)
+  wait(1s)
+  her.mark(pier_nose)
   expect her.hooks() == "0 hooks in hand"
   her.mark(pier_tail)
   expect her.message().ends_with("That frees the hook that was snagged on the pier.")

@@ -1,5 +1,5 @@
-// Keeps the second click of a double click from counting, once the first has closed a dialog. It
-// would otherwise be a mark, a miss or a press of whatever lay underneath.
+// Keeps the second click of a double click from counting, if the first was on the map or closed a
+// dialog. It would otherwise be a mark, a miss or a press of whatever is under it by then.
 import browser
 import page
 import ../river/point { Point }
@@ -16,7 +16,7 @@ data FirstClick { at: Point, until: F64 }
 var first: FirstClick? = none
 
 // Whether the latest press was a second one. It can still begin a drag or a pinch.
-pub var is_second = false
+var is_second = false
 
 pub fn press(event: PointerEvent) {
   forget_if_elsewhere(event)
@@ -24,12 +24,20 @@ pub fn press(event: PointerEvent) {
 }
 
 pub fn forget_if_elsewhere(event: PointerEvent) {
-  spot = Point(event.client_x, event.client_y)
-  if @first is some(first) and first.at.distance_to(spot) > widest_wobble {
+  if @first is some(first) and first.at.distance_to(spot_of(event)) > widest_wobble {
     note_click_in_dialog.stop()
     @first = none
   }
 }
+
+// Whether a click or a tap on the map counts. If it does, it may be the first of two.
+pub fn admit_tap(event: PointerEvent) -> Bool {
+  if @is_second { return false }
+  @first = FirstClick { at: spot_of(event), until: event.time_stamp + longest_gap }
+  true
+}
+
+fn spot_of(event: PointerEvent) -> Point { Point(event.client_x, event.client_y) }
 
 // These hear each event before the element that it's for.
 pub fn intercept() {

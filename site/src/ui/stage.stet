@@ -20,7 +20,7 @@ pub view Stage() {
   }
 
   fn lift(event: PointerEvent) {
-    if @pointers.lift(event) and not double_clicks.is_second { moves.tap(place_of(event)) }
+    if @pointers.lift(event) and double_clicks.admit_tap(event) { moves.tap(place_of(event)) }
   }
 
   <section class="stage" aria-label="Map">
