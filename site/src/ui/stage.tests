@@ -1,4 +1,4 @@
-import test_tabs { TestColor, wait }
+import test_tabs { TestColor, css, wait }
 import ../searcher { arrive, first_divide, first_whirl, middle }
 
 with test_tabs
@@ -75,4 +75,33 @@ test "the wheel zooms about the pointer" {
   expect her.tab.is_disabled("Zoom in")
   her.click_pixel(middle + (first_divide - her.center) * 3.0)
   expect her.tallies() == ["0 of 4", "1 of 11"]
+}
+
+test "a click on the bridge's deck costs nothing, and its pier can still be marked" {
+  set_time_limit(120s)
+  her = arrive()
+  her.poke(Point(278.0, 350.0))
+  expect her.misses() == 0 and her.message().starts_with("That’s the bridge.")
+
+  // A leaf would float out from under the deck.
+  for _ in 0..6 {
+    wait(250ms)
+    for y in 340..=360 by 4 {
+      color = her.tab.color_at(css("#water"), 316.0, F64(y))
+      expect not (color.a == 255 and color.r > color.b + 80)
+    }
+  }
+
+  for pixel in [Point(197.0, 464.0), Point(343.0, 502.0)] { her.poke(pixel) }
+  expect her.tallies() == ["0 of 4", "2 of 11"] and her.hooks() == "1 hook in hand"
+}
+
+test "a tap on the status line, where it lies over the glass, is no mark and no miss" {
+  set_time_limit(120s)
+  her = arrive(address: "/?river=2&length=short")
+  her.tab.resize(375, 553)
+  her.tab.reload()
+  wait(500ms)
+  her.poke(Point(187.0, 55.0), hand: :finger)
+  expect her.notebooks() is none and her.message().starts_with("Drag the map")
 }
