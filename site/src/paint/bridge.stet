@@ -1,7 +1,7 @@
 // The bridge and its road, which are painted over whatever floats beneath them.
 import browser
 import ../river/current { Current }
-import ../river/layout { bridge_half_width, bridge_x }
+import ../river/deck { Deck }
 import ../river/point { Point }
 import ../search/camera { Camera, map_half_height }
 import ./glass
@@ -18,8 +18,7 @@ pub fn paint(pen: Pen, current: Current, camera: Camera) {
 }
 
 fn paint_as(pen: Pen, current: Current, look: Look) {
-  (left, right) = (bridge_x - bridge_half_width, bridge_x + bridge_half_width)
-  (top, bottom) = (current.north.y(bridge_x) - 45.0, current.south.y(bridge_x) + 45.0)
+  Deck { left, top, right, bottom } = Deck(current)
   road = rectangle(left + 5.0, -look.reach, right - 5.0, look.reach)
   cast_shadow(pen, rectangle(left, top, right, bottom), look.shadow, color: "rgb(4 24 28 / 0.22)")
   fill(pen, road, look.road)

@@ -1,5 +1,6 @@
 // What the searcher has found on one river. A still point's id is its position in `river.points`.
 import json { Json }
+import ../river/deck { Deck }
 import ../river/eddy { Eddy }
 import ../river/point { Point }
 import ../river/river { River, mark_reach }
@@ -40,6 +41,11 @@ pub fn Logbook.mark(edit self, river: River, place: Point) -> Outcome {
   spec is_miss = result == :running_water and not (old self).has_finished(river)
   claim @misses == old @misses + if is_miss { 1 } else { 0 }
   claim @hints == old @hints and @casts == old @casts
+
+  // She's never charged for land, or for water that the bridge hides.
+  claim if @misses != old @misses {
+    river.current.is_water(place) and not Deck(river.current).covers(place)
+  }
 
   // Only a new point can gain her a hook, and no mark costs her one.
   claim if result is not :found(_) { @hooks_held(river) == (old self).hooks_held(river) }

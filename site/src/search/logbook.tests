@@ -51,6 +51,21 @@ test "a mark just out of reach is a miss, and one on land costs nothing" {
   expect marked_at(first, [Point(500.0, 900.0), first.current.rocks[0].shape.center]) == Logbook()
 }
 
+// This goes by plain numbers, so it also checks that the deck reaches from bank to bank.
+test "on any river, no mark under the bridge is a miss, and one beside it is" (choice: Choice) {
+  made = river.generate(choice)
+  for y in -780..=780 by 3 {
+    for x in [313.9, 314.0, 340.0, 366.0, 366.1] {
+      place = Point(x, F64(y))
+      is_in_reach = made.points.any(point => point.at.distance_to(place) <= 26.0)
+      is_in_the_open = not (314.0 <= x <= 366.0) and made.current.is_water(place)
+      logbook = marked_at(made, [place])
+      expect logbook.entries.size == if is_in_reach { 1 } else { 0 }
+      expect logbook.misses == if is_in_the_open and not is_in_reach { 1 } else { 0 }
+    }
+  }
+}
+
 test "a point that's recorded twice has one entry" {
   var logbook = Logbook()
   logbook.record(:found(3))

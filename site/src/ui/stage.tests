@@ -1,5 +1,5 @@
 import test_tabs { TestColor, css, wait }
-import ../searcher { arrive, first_divide, first_whirl, middle }
+import ../searcher { Hand, arrive, first_divide, first_whirl, middle }
 
 with test_tabs
 
@@ -104,4 +104,46 @@ test "a tap on the status line, where it lies over the glass, is no mark and no 
   wait(500ms)
   her.poke(Point(187.0, 55.0), hand: :finger)
   expect her.notebooks() is none and her.message().starts_with("Drag the map")
+}
+
+test "M and Enter cost nothing with the cross on the deck" {
+  set_time_limit(120s)
+  var her = arrive()
+  her.drag_to(Point(340.0, -220.0))
+  for key in ["m", "enter"] { her.tab.press_in("The river", key) }
+  expect her.misses() == 0 and her.message().starts_with("That’s the bridge.")
+}
+
+test "no part of the status line takes a mark or a miss, and the water beside it does" {
+  set_time_limit(240s)
+  (width, height, hand) =
+    each((375, 553, Hand.finger), (320, 568, Hand.finger), (740, 360, Hand.mouse))
+  her = arrive()
+  her.tab.resize(width, height)
+  wait(500ms)
+  box = her.tab.bounding_box(css(".message"))
+  cross = her.middle_of("The river")
+
+  // She brings a whirl just under it, with two drags. The first begins on the status line.
+  bottom = box.y + box.height
+  whirl = first_whirl - her.center
+  for (from, to) in [
+    (Point(cross.x, bottom - 10.0), Point(cross.x - whirl.x, bottom - 10.0)),
+    (Point(cross.x, cross.y + whirl.y), Point(cross.x, bottom - 5.0)),
+  ] {
+    her.tab.point_at("The river", from.x, from.y)
+    her.tab.pointer_down()
+    her.tab.point_at("The river", to.x, to.y)
+    her.tab.pointer_up()
+  }
+
+  for y in [bottom - 25.0, bottom - 1.0] {
+    for x in [-60.0, -30.0, 0.0, 30.0, 60.0] {
+      her.poke(Point(cross.x + x, y), hand: hand)
+      expect her.notebooks() is none
+    }
+  }
+
+  her.poke(Point(cross.x, bottom + 2.0), hand: hand)
+  expect her.tallies() == ["1 of 4", "0 of 11"]
 }
