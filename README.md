@@ -4,7 +4,7 @@ Someone dropped a boot off the bridge, and it is still circling somewhere. You h
 
 - **Move** by dragging or with the arrow keys, or click the paper to send the glass there.
 - **Zoom** with the wheel, a pinch, or + and -. 0 shows the whole map.
-- **Mark** by clicking in the glass, or press M to mark at its cross. A miss drops a leaf, which shows where that water goes. A double click or double tap does just what its first click does, on the map or in closing a dialog.
+- **Mark** by clicking in the glass, or press M to mark at its cross. A miss drops a leaf, which shows where that water goes. Dry land and the bridge's deck cost nothing, and the status line takes no mark. A double click or double tap does just what its first click does, on the map or in closing a dialog.
 - **Fish** with "Cast here" in a charted eddy's entry, or press C to cast at the cross. Each cast spends a hook, which you free by marking all of a pier's or a boulder's dividing points.
 - **Hint**, or H, rings the nearest point that's left. Ask again, and the ring closes in.
 - **Another river** offers 99,999 of them, in each of three lengths. The address names the river, and the browser keeps your marks and casts on each. Its list, "Your rivers", takes you back to any that you've searched.
@@ -94,6 +94,11 @@ A drifter that never moved would meet all of that, so it's tested that they slid
 - Proved: a logbook never has a point twice, and the notebook's lists have each marked point once, under its own class. A mark finds a point exactly when one is within reach. Marking a new point adds it, and loses no other. Each miss counts once, until the map is finished.
 - Only tested: measuring how far a mark is from a point.
 
+**A miss is a try at open, running water in the glass, and counts once.**
+
+- Proved: a mark on land or on the bridge's deck never adds a miss. It finds a point that's within reach, as any mark does.
+- Only tested: that the deck's outline reaches from bank to bank, that the status line takes no mark or miss, and that a double click does what one click does, on the map or in closing a dialog.
+
 **"Start again" asks first.** It's proved that it runs only after a yes in a dialog. No proof stops other code on the page from replacing a saved logbook, so it's only tested that your marks are otherwise kept.
 
 **Every map can be finished.**
@@ -147,6 +152,7 @@ Page tests read the notebook's text and the canvas's pixels. Nothing tests that 
 - An eddy's reach and side are those of its whirl.
 - The boot's eddy is fixed when the river is made. The clues may single it out early, but the boot rises only when it's hooked, or at the last mark.
 - A dividing point's entry names its reach, and each eddy whose rim it's on, once that eddy's whirl is marked. One mark may chart two eddies, and the status line then tells of both.
+- The road beyond the bridge's deck is dry land. A drag or a pinch can begin on the status line, and where it lies over the paper, a click on it still sends the glass there.
 - The boot's flag stands where it hides no mark or eddy, and points to the boot's eddy from there.
 - The mark that finishes the map says only that, even if it also frees a hook or charts an eddy.
 - "Cast here" takes the view to that eddy, so that the cast is seen. An empty cast with C leaves the view where it is.

@@ -7,7 +7,7 @@ import ../river/river { River, mark_reach }
 import ../river/winding { Kind }
 import ./traits { Trait, reach_of }
 
-pub type Outcome = found(id: Int) | found_before(id: Int) | running_water | dry_land
+pub type Outcome = found(id: Int) | found_before(id: Int) | running_water | dry_land | bridge
 
 // `eddy` is a position in `river.eddies`, and the rest is how the search stood. Whether the cast
 // was empty isn't saved, so a logbook can never disagree with its river about where the boot is.
@@ -67,12 +67,17 @@ pub fn Logbook.judge(self, river: River, place: Point) -> Outcome {
       and (result is :found_before(_)) == @entries.has(id)
   }
 
+  claim if result is :running_water | :dry_land | :bridge {
+    (result == :bridge) == Deck(river.current).covers(place)
+  }
+
   claim if result is :running_water | :dry_land {
     (result == :running_water) == river.current.is_water(place)
   }
 
   match river.points.find_where(point => is_within_reach(point.at, place)) {
     some(id) => if @has(id) { :found_before(id) } else { :found(id) }
+    none if Deck(river.current).covers(place) => :bridge
     none => if river.current.is_water(place) { :running_water } else { :dry_land }
   }
 }
@@ -112,7 +117,7 @@ pub fn Logbook.record(edit self, outcome: Outcome) {
   match outcome {
     :found(id) => if not @has(id) { @entries.push(id) }
     :running_water => @misses += 1
-    :found_before(_) | :dry_land => {}
+    :found_before(_) | :dry_land | :bridge => {}
   }
 }
 

@@ -1,5 +1,6 @@
 // The river on the screen, and the gestures that move over it.
 import browser
+import page
 import extra/gestures
 import extra/zoomable/buttons
 import ../river/point { Point }
@@ -16,11 +17,14 @@ pub view Stage() {
 
   fn move(event: PointerEvent) {
     if @pointers.move(event) is some(motion) { viewpoint.drag(motion) }
-    @is_over_glass = viewpoint.camera.shows(place_of(event))
+    @is_over_glass = viewpoint.camera.shows(place_of(event)) and not is_on_status_line(event)
   }
 
   fn lift(event: PointerEvent) {
-    if @pointers.lift(event) and double_clicks.admit_tap(event) { moves.tap(place_of(event)) }
+    if not @pointers.lift(event) or not double_clicks.admit_tap(event) { return }
+    place = place_of(event)
+    is_hidden_water = viewpoint.camera.shows(place) and is_on_status_line(event)
+    if not is_hidden_water { moves.tap(place) }
   }
 
   <section class="stage" aria-label="Map">
@@ -47,6 +51,13 @@ pub view Stage() {
       on.zoom={viewpoint.zoom(value)}
     />
   </section>
+}
+
+// The pointer passes through the status line, so that a drag or a pinch can begin on it.
+fn is_on_status_line(event: PointerEvent) -> Bool {
+  line = page.rect(".message") else return false
+  line.x <= event.client_x <= line.x + line.width
+    and line.y <= event.client_y <= line.y + line.height
 }
 
 fn place_of(event: PointerEvent) -> Point { viewpoint.camera.point_under(Point(event.x, event.y)) }

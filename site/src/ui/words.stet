@@ -32,6 +32,7 @@ pub fn about_mark(
       "Close, but the water still moves there. Watch the leaf."
     :running_water => "The water runs on there. Watch where it takes the leaf."
     :dry_land => "That’s dry land. Still points lie in the water, or right at its edge."
+    :bridge => "That’s the bridge. No still point lies under it."
   }
 }
 
