@@ -102,6 +102,11 @@ async function newTab(sendToBrowser) {
     shows: async (selector) => (await tab.texts(selector)).length > 0,
     click: (x, y) => Promise.all(["mousePressed", "mouseReleased"].map((type) =>
       send("Input.dispatchMouseEvent", { type, x, y, button: "left", clickCount: 1 }))),
+    async tap(x, y) {
+      await send("Input.dispatchTouchEvent", { type: "touchStart", touchPoints: [{ x, y }] });
+      await send("Input.dispatchTouchEvent", { type: "touchEnd", touchPoints: [] });
+    },
+
     clickOn: (selector) => tab.run((it) => document.querySelector(it).click(), selector),
     press: (key) => Promise.all(["keyDown", "keyUp"].map((type) =>
       send("Input.dispatchKeyEvent", { type, key }))),
