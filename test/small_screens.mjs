@@ -22,9 +22,13 @@ async function expectButtonsClear(width, height, textSize) {
   const screen = `at ${width} by ${height}, with text of ${textSize}`;
   const buttons = await buttonsOn(width, height, textSize);
   assert.equal(buttons.length, 7);
+
+  // The map cuts off whatever spills out of it.
+  const map = await tab.run(() => document.querySelector(".stage").getBoundingClientRect().toJSON());
   for (const [i, a] of buttons.entries()) {
     assert.ok(a.width >= 36 && a.height >= 36, `"${a.name}" is too small ${screen}`);
-    const isOnScreen = a.left >= 0 && a.top >= 0 && a.right <= width && a.bottom <= height;
+    const isOnScreen = a.left >= 0 && a.top >= 0 && a.right <= Math.min(width, map.right)
+      && a.bottom <= Math.min(height, map.bottom);
     assert.ok(isOnScreen, `"${a.name}" is off the screen ${screen}`);
     for (const b of buttons.slice(0, i)) {
       const isClear = a.left >= b.right || b.left >= a.right || a.top >= b.bottom || b.top >= a.bottom;
@@ -45,6 +49,15 @@ for (const screen of [[320, 568, 16], [568, 320, 16], [375, 667, 24]]) {
   await tab.tap(sound.x + sound.width / 2, sound.y + sound.height / 2);
   await until(async () => !(await isSoundOn()));
   await tab.clickOn("[aria-label=Sound]");
+}
+
+// Phones and tablets, upright and on their sides.
+for (const textSize of [12, 16, 20, 24]) {
+  for (const short of [320, 344, 360, 375, 390, 412, 430, 480, 600, 768]) {
+    const long = Math.round(short * 16 / 9);
+    await expectButtonsClear(short, long, textSize);
+    await expectButtonsClear(long, short, textSize);
+  }
 }
 
 await browser.kill();
