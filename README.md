@@ -134,6 +134,8 @@ A drifter that never moved would meet all of that, so it's tested that they slid
 
 **The flag hides no mark or eddy.** This is tested, on a desktop and a phone, with the map seen whole and from close by. On a phone, pins can hem the boot's eddy in, and the flag's thin pole then passes behind a pin or across another eddy. That's about one long river in 500 when the phone is upright, and one in 50 on its side.
 
+**The map's seven buttons are clear of each other,** whole, and at least 36 pixels each way. Where one row is too short, the zoom buttons sit above the rest. This is tested on screens from 320 by 568 up, either way round, with text from 12 to 24 pixels.
+
 **Foam shows only near the view.** It's proved that after each frame every speck is in the glass, or in a fixed margin round it. That foam fills the glass, the size of the glass, and that no foam is painted outside it are only tested.
 
 **Saved marks stay where they were made.** This is tested, by pinning the place and class of every point on 41 rivers of each length. It's also tested that one damaged logbook spares the rest.
@@ -152,7 +154,7 @@ Page tests read the notebook's text and the canvas's pixels. Nothing tests that 
 - An eddy's reach and side are those of its whirl.
 - The boot's eddy is fixed when the river is made. The clues may single it out early, but the boot rises only when it's hooked, or at the last mark.
 - A dividing point's entry names its reach, and each eddy whose rim it's on, once that eddy's whirl is marked. One mark may chart two eddies, and the status line then tells of both.
-- The road beyond the bridge's deck is dry land. A drag or a pinch can begin on the status line, and where it lies over the paper, a click on it still sends the glass there.
+- The road beyond the bridge's deck is dry land. A drag or a pinch can begin on the status line, and where it lies over the paper, a click on it still sends the glass there. A key marks at the cross even if the status line has grown over that, so that the keyboard can reach every point.
 - The boot's flag stands where it hides no mark or eddy, and points to the boot's eddy from there.
 - The mark that finishes the map says only that, even if it also frees a hook or charts an eddy.
 - "Cast here" takes the view to that eddy, so that the cast is seen. An empty cast with C leaves the view where it is.
@@ -164,8 +166,9 @@ Page tests read the notebook's text and the canvas's pixels. Nothing tests that 
 
 ## Stet's parts
 
-The page uses the starter's look, icons, extra/gestures, the buttons of extra/zoomable, and the dialog, shortcuts and tooltips widgets. It leaves out three that might seem to fit:
+The page uses the starter's look, icons, extra/gestures, the buttons of extra/zoomable, and the dialog, shortcuts and tooltips widgets. It leaves out four that might seem to fit:
 
 - extra/zoomable's frame enlarges a finished picture, and stops at its edges. Here the canvas is repainted at each scale, and the glass in the middle has to reach every edge, so it's built on extra/gestures.
+- extra/gestures can tell a double tap on one element. Here the second click has to be caught wherever it lands, and after a dialog too, so ui/double_clicks.stet does that.
 - Toasts go away by themselves, but what the page says about a mark is often an instruction. So that stays in a status line until the next one.
 - extra/data_table is for columns that people sort and filter. "Your rivers" has one fixed order, and each line is one button, so it's a plain list with `row_height`.

@@ -28,16 +28,26 @@ main {
 
 dialog { border: 1px solid var(--ink); background: var(--page); color: var(--ink) }
 
-.tools { position: absolute; bottom: 0.5rem; left: 0.5rem; display: flex; gap: 0.25rem }
+/* Where one row is too short, the zoom buttons move up above the rest. The map works between them. */
+.toolbar {
+  position: absolute;
+  inset: auto 0.5rem 0.5rem;
+  display: flex;
+  flex-wrap: wrap-reverse;
+  gap: 0.25rem 1px;
+  pointer-events: none;
+}
+.toolbar > div { display: flex; flex-wrap: wrap-reverse; gap: 0.25rem; pointer-events: auto }
+.toolbar > .zoomable-buttons { position: static; margin-inline-start: auto }
 
 /* This covers the zoom buttons too, which come from extra/zoomable. */
-.stage > div > button {
-  min-width: 2.25rem;
-  min-height: 2.25rem;
+.toolbar button {
+  min-width: max(2.25rem, 36px);
+  min-height: max(2.25rem, 36px);
   border: 1px solid var(--ink);
   background: var(--page);
   color: var(--ink);
   opacity: 1;
 }
-.stage > div > button:hover { background: var(--paper) }
-.stage > div > button:is(:disabled, [aria-disabled="true"]) { border-color: #b5a88d; color: #b5a88d }
+.toolbar button:hover { background: var(--paper) }
+.toolbar button:is(:disabled, [aria-disabled="true"]) { border-color: #b5a88d; color: #b5a88d }

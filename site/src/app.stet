@@ -29,7 +29,13 @@ claim never uses Storage.set except [
 ]
 
 view Page() {
-  <main class="light" on.mount={double_clicks.intercept()} on.pointerdown={double_clicks.press(event)} on.pointerup={double_clicks.forget_if_elsewhere(event)} on.keydown={keys.press(event)}>
+  <main
+    class="light"
+    on.mount={double_clicks.intercept()}
+    on.pointerdown={double_clicks.press(event)}
+    on.pointerup={double_clicks.forget_if_elsewhere(event)}
+    on.keydown={keys.press(event)}
+  >
     <Stage/>
     <Notebook/>
     <dialog.ConfirmDialog/>

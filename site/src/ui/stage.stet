@@ -2,7 +2,6 @@
 import browser
 import page
 import extra/gestures
-import extra/zoomable/buttons
 import ../river/point { Point }
 import ./double_clicks
 import ./frames
@@ -45,11 +44,6 @@ pub view Stage() {
     ></canvas>
     <p class="message" role="status">{game.message}</p>
     <Toolbar/>
-    <buttons.Buttons
-      can_zoom_in={viewpoint.can_zoom_in}
-      can_zoom_out={viewpoint.can_zoom_out}
-      on.zoom={viewpoint.zoom(value)}
-    />
   </section>
 }
 
