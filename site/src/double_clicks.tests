@@ -244,3 +244,14 @@ test "keys, drags and buttons all count, however quickly they follow a click or 
   wait(3s)
   expect her.tab.is_disabled("Zoom in")
 }
+
+// The notice is drawn outside the page's own markup.
+test "a notice can be dismissed after a double click" {
+  set_time_limit(120s)
+  her = arrive()
+  her.tab.set_storage_full(true)
+  her.poke_twice(middle)
+  wait(1s)
+  her.tab.click("Dismiss")
+  expect not her.tab.is_visible("Dismiss")
+}

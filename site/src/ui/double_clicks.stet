@@ -41,6 +41,8 @@ fn spot_of(event: PointerEvent) -> Point { Point(event.client_x, event.client_y)
 
 // These hear each event before the element that it's for.
 pub fn intercept() {
+  // A press on one of Stet's notices never reaches `press`.
+  window.on_pointerdown(_ => @is_second = false, capture: true)
   window.on_click(event => click(event), capture: true)
 
   // This leaves the focus where it is, and selects no text.
