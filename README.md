@@ -142,7 +142,7 @@ A drifter that never moved would meet all of that, so it's tested that they slid
 
 **A move while the page opens costs you nothing that was saved.**
 
-- Proved: a mark, a cast, a hint and "Start again" each happen only after the page's check that it has waited for storage. Nothing else saves, apart from the sound's switch and the last river that was open.
+- Proved: a mark, a cast, a hint and "Start again" each happen only once the page has found that its wait for storage is over. Nothing else writes to Stet's storage, apart from the sound's switch and the last river that was open.
 - Only tested: that the wait lasts until what a crash took is back, and that it ends. Stet's storage works that way today, but doesn't promise to. So test/killed_browser.mjs kills Chromium, and moves while the page reopens.
 
 Page tests read the notebook's text and the canvas's pixels. Nothing tests that the chimes are heard, or what they sound like.

@@ -30,6 +30,7 @@ const synonyms: List<Command<Action>> = [
 
 var listener = shortcuts.Listener()
 
+// The claims in app.stet follow `press`, and can only be proved if this is outside it.
 fn action_for(event: KeyEvent) -> Action? { @listener.press(event, commands + synonyms) }
 
 pub fn press(event: KeyEvent) {

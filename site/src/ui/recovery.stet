@@ -3,9 +3,8 @@
 
 var has_waited = false
 
-// Nothing announces that there was nothing to put back. But Storage does one thing at a time, and
-// that comes first, so any file's answer will do. test/killed_browser.mjs checks that it still
-// does.
+// No event says that there was nothing to put back. But Storage answers about a file only once it
+// has put back what there is, so any file will do. test/killed_browser.mjs checks that.
 task wait_for_storage {
   _ = await Storage.get_file("none")
   @has_waited = true
