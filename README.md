@@ -16,6 +16,11 @@ It's written in Stet, whose pages are experimental. This one has been tried only
     stet prove
     stet release        # writes the site to site/dist
 
+Two limits of the controls are known:
+
+- With large text on a phone, you must scroll to the river number's field.
+- "Show all" may look disabled while it still works.
+
 ## Saving
 
 Tabs share their notebooks, which outlast a crash. Only "Start again" takes away a mark or a cast that was saved, within the limits below.
