@@ -1,7 +1,7 @@
 import test_tabs { css, wait }
 import ./river/point { Point }
 import ./river/river { Choice, generate }
-import ./searcher {
+import ./testing/searcher {
   arrive, first_divide, first_whirl, last_whirl, middle, pier_nose, running_water,
 }
 
@@ -26,9 +26,9 @@ test "each mark is classed, and has one entry however often it's made" {
 
 test "running water and dry land get no entry" {
   her = arrive()
-  her.click(running_water)
+  her.click_place(running_water)
   expect her.message().starts_with("The water runs on there.")
-  her.click(Point(520.0, -400.0))
+  her.click_place(Point(520.0, -400.0))
   expect her.message().starts_with("That’s dry land.")
   expect her.tallies() == ["0 of 4", "0 of 11"]
 }
@@ -39,7 +39,7 @@ test "an entry takes the glass back to its point" {
   her.drag_to(Point(900.0, 0.0))
   her.tab.click(css(".entry"))
   wait(2s)
-  her.click_pixel(middle)
+  her.click_canvas_pixel(middle)
   expect her.message() == "That one is already in your notebook."
 }
 
@@ -94,7 +94,7 @@ test "the last mark, and no earlier one, shows which eddy holds the boot" {
   her.tab.click("See your map")
   wait(3s)
   expect her.color_of("#land", her.center).g > 120
-  her.click_pixel(middle)
+  her.click_canvas_pixel(middle)
   wait(3s)
   expect her.color_of("#land", her.center).g < 120
 }
@@ -109,7 +109,7 @@ test "the page fits a phone, and its buttons don't overlap" {
 
   // The glass is still over the same water.
   box = her.tab.bounding_box("The river")
-  her.click_pixel(Point(box.width, box.height) / 2.0 + first_whirl - her.center)
+  her.click_canvas_pixel(Point(box.width, box.height) / 2.0 + first_whirl - her.center)
   expect her.tallies() == ["1 of 4", "0 of 11"]
 }
 

@@ -1,20 +1,20 @@
 // A double click does just what its first click does.
 import test_tabs { TestColor, css, wait }
 import ./river/point { Point }
-import ./searcher { Hand, Searcher, arrive, first_whirl, middle }
+import ./testing/searcher { Hand, Searcher, arrive, first_whirl, middle }
 
 with test_tabs
 
 fn Searcher.double_click(self, button: Str) {
   wait(1s)
-  @poke_twice(@middle_of(button))
+  @double_click_window_pixel(@window_pixel_of(button))
   wait(1s)
 }
 
 test "a double click on a dialog's button doesn't mark the river behind it" {
   set_time_limit(120s)
   her = arrive()
-  her.click(first_whirl)
+  her.click_place(first_whirl)
   her.tab.click("Another river")
   her.double_click("Stay here")
   her.tab.click("Start again")
@@ -68,9 +68,9 @@ fn Twins.press(self, button: Str) {
 }
 
 fn Twins.expect_alike_after(self, pixel: Point) {
-  for her in [@once, @twice] { her.poke(pixel, hand: @rhythm.hand) }
+  for her in [@once, @twice] { her.click_window_pixel(pixel, hand: @rhythm.hand) }
   wait(@rhythm.gap)
-  @twice.poke(pixel + @rhythm.wobble, hand: @rhythm.hand)
+  @twice.click_window_pixel(pixel + @rhythm.wobble, hand: @rhythm.hand)
   wait(2s)
   expect @twice.sight() == @once.sight()
 }
@@ -91,7 +91,7 @@ test "a double click on any button that closes a dialog does what one click does
       for her in [twins.once, twins.twice] { her.tab.type("River number", "2") }
     }
 
-    twins.expect_alike_after(twins.once.middle_of(closer))
+    twins.expect_alike_after(twins.once.window_pixel_of(closer))
     expect twins.once.tab.count(css("dialog[open]")) == 0
   }
 }
@@ -101,7 +101,7 @@ test "so does a double click outside a dialog, whatever lies there" {
   twins = Twins(each(Rhythm.quick, Rhythm.shaky))
   (water, paper) = (middle - Point(250.0, 0.0), Point(60.0, 200.0))
   buttons = ["Hint", "Another river", "Zoom in", "Cast here", "Start again"]
-  for pixel in [water, paper] + buttons.map(it => twins.once.middle_of(it)) {
+  for pixel in [water, paper] + buttons.map(it => twins.once.window_pixel_of(it)) {
     twins.press("How to search")
     twins.expect_alike_after(pixel)
     expect twins.once.tab.count(css("dialog[open]")) == 0
@@ -111,20 +111,20 @@ test "so does a double click outside a dialog, whatever lies there" {
 test "once a dialog has closed, a click elsewhere or later counts, and so does a drag at once" {
   set_time_limit(120s)
   her = arrive()
-  her.click(first_whirl)
+  her.click_place(first_whirl)
   for misses, (offset, gap) in [(Point(-30.0, 0.0), 50ms), (Point(0.0, 0.0), 800ms)] {
     her.tab.click("Another river")
     wait(500ms)
-    pixel = her.middle_of("Stay here")
-    her.poke(pixel)
+    pixel = her.window_pixel_of("Stay here")
+    her.click_window_pixel(pixel)
     wait(gap)
-    her.poke(pixel + offset)
+    her.click_window_pixel(pixel + offset)
     expect her.misses() == misses + 1
   }
 
   her.tab.click("Another river")
-  pixel = her.middle_of("Stay here")
-  her.poke(pixel)
+  pixel = her.window_pixel_of("Stay here")
+  her.click_window_pixel(pixel)
   before = her.sight()
   her.tab.pointer_down()
   her.tab.point_at("The river", pixel.x - 200.0, pixel.y)
@@ -145,14 +145,14 @@ test "a double click or tap on the paper of the whole map only sends the glass t
   }
 
   wait(3s)
-  pixel = once.middle_of("The river") + Point(from_cross, 0.0)
+  pixel = once.window_pixel_of("The river") + Point(from_cross, 0.0)
   before = once.sight()
-  once.poke(pixel, hand: hand)
+  once.click_window_pixel(pixel, hand: hand)
 
   // The glass has to be on its way by the second click.
   twice.tab.set_frame_rate(20)
   wait(250ms)
-  twice.poke_twice(pixel, hand: hand)
+  twice.double_click_window_pixel(pixel, hand: hand)
   twice.tab.set_frame_rate(4)
   wait(3s)
   expect twice.misses() == 0 and twice.sight() == once.sight() and once.sight() != before
@@ -161,21 +161,21 @@ test "a double click or tap on the paper of the whole map only sends the glass t
 test "a double click in the glass is one miss or one mark" {
   set_time_limit(120s)
   her = arrive()
-  her.poke_twice(Point(600.0, 300.0))
+  her.double_click_window_pixel(Point(600.0, 300.0))
   expect her.misses() == 1
   wait(1s)
-  her.poke(Point(600.0, 300.0))
+  her.click_window_pixel(Point(600.0, 300.0))
   expect her.misses() == 2
-  her.poke_twice(Point(522.0, 498.0))
+  her.double_click_window_pixel(Point(522.0, 498.0))
   expect her.message().starts_with("A whirl: Widow’s Wheel.")
 }
 
 test "quick clicks on two points mark both" {
   set_time_limit(120s)
   her = arrive()
-  her.poke(Point(522.0, 498.0))
+  her.click_window_pixel(Point(522.0, 498.0))
   wait(150ms)
-  her.poke(Point(514.0, 403.0))
+  her.click_window_pixel(Point(514.0, 403.0))
   expect her.tallies() == ["1 of 4", "1 of 11"]
   expect her.message().starts_with("Widow’s Wheel is charted")
 }
@@ -210,7 +210,7 @@ test "each try is one miss, and a click that's elsewhere or later is another try
     (50ms, 0.0, -30.0, true),
   ] {
     wait(gap)
-    her.poke(Point(600.0 + x, 300.0 + y), hand: hand)
+    her.click_window_pixel(Point(600.0 + x, 300.0 + y), hand: hand)
     if is_new_try { tries += 1 }
     expect her.misses() == tries
   }
@@ -221,7 +221,7 @@ test "a double click drops one leaf" {
   her = arrive()
   place = Point(640.0, -250.0)
   for is_first in [true, false] {
-    her.click(place)
+    her.click_place(place)
     wait(250ms)
     color = her.color_of("#water", place + Point(7.0, 2.0))
     expect (color.a == 255 and color.r > color.b + 80) == is_first
@@ -232,15 +232,15 @@ test "a double click drops one leaf" {
 test "keys, drags and buttons all count, however quickly they follow a click or each other" {
   set_time_limit(120s)
   var her = arrive()
-  her.click_pixel(middle)
+  her.click_canvas_pixel(middle)
   for _ in 0..2 { her.tab.press("m") }
   expect her.misses() == 3
   her.drag_to(first_whirl)
-  her.click_pixel(middle)
+  her.click_canvas_pixel(middle)
   expect her.tallies() == ["1 of 4", "0 of 11"]
-  her.poke_twice(her.middle_of("Hint"))
+  her.double_click_window_pixel(her.window_pixel_of("Hint"))
   expect (her.notebooks() else "").contains(`"hints":2`)
-  her.poke_twice(her.middle_of("Zoom in"))
+  her.double_click_window_pixel(her.window_pixel_of("Zoom in"))
   wait(3s)
   expect her.tab.is_disabled("Zoom in")
 }
@@ -250,7 +250,7 @@ test "a notice can be dismissed after a double click" {
   set_time_limit(120s)
   her = arrive()
   her.tab.set_storage_full(true)
-  her.poke_twice(middle)
+  her.double_click_window_pixel(middle)
   wait(1s)
   her.tab.click("Dismiss")
   expect not her.tab.is_visible("Dismiss")

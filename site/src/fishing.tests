@@ -2,7 +2,9 @@
 import test_tabs { TestColor, css, wait }
 import ./river/point { Point }
 import ./river/river { Choice, generate }
-import ./searcher { Searcher, arrive, first_whirl, last_whirl, pier_nose, pier_tail, running_water }
+import ./testing/searcher {
+  Searcher, arrive, first_whirl, last_whirl, pier_nose, pier_tail, running_water,
+}
 
 with test_tabs
 

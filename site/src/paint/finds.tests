@@ -1,7 +1,7 @@
 import test_tabs { BoundingBox, TestColor, css, wait }
 import ../river/river { Choice, generate }
 import ../search/labels { place_flag }
-import ../searcher { arrive }
+import ../testing/searcher { arrive }
 
 with test_tabs
 

@@ -1,12 +1,12 @@
 import test_tabs { css, wait }
-import ../searcher { arrive, first_whirl }
+import ../testing/searcher { arrive, first_whirl }
 
 with test_tabs
 
 test "another river has a blank notebook, and Back returns to the old one" {
   set_time_limit(120s)
   her = arrive()
-  her.click(first_whirl)
+  her.click_place(first_whirl)
   her.tab.click("Hint")
   her.tab.click("Another river")
   her.tab.click("A whole day out: 11 eddies")

@@ -1,7 +1,7 @@
 import test_tabs { TestColor, wait }
 import ../river/current { Current }
 import ../river/river { Choice, generate }
-import ../searcher { Searcher, arrive, first_divide, first_whirl, pier_nose }
+import ../testing/searcher { Searcher, arrive, first_divide, first_whirl, pier_nose }
 
 with test_tabs
 
@@ -25,12 +25,12 @@ test "a dividing point draws its own borders and no others, on the paper and in 
   (on_paper, in_glass) = (border_at(100.0, first_divide), border_at(760.0, first_divide))
   expect not is_red(her.color_of("#land", on_paper))
   expect not is_gold(her.color_of("#land", in_glass))
-  her.click(first_divide)
+  her.click_place(first_divide)
   wait(5s)
   expect is_red(her.color_of("#land", on_paper)) and is_gold(her.color_of("#land", in_glass))
   expect is_red(her.color_of("#water", first_divide + Point(6.0, 0.0)))
   expect not is_red(her.color_of("#land", border_at(100.0, pier_nose)))
-  her.click(pier_nose)
+  her.click_place(pier_nose)
   wait(5s)
   expect is_red(her.color_of("#land", border_at(100.0, pier_nose)))
 }
@@ -38,7 +38,7 @@ test "a dividing point draws its own borders and no others, on the paper and in 
 test "an eddy is colored in once its whirl and its rim are both marked" {
   set_time_limit(120s)
   var her = arrive()
-  her.click(first_whirl)
+  her.click_place(first_whirl)
   her.drag_to(Point(960.0, -160.0))
   wait(3s)
   expect her.color_of("#land", first_whirl) == bare_water

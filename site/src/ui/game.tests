@@ -1,6 +1,6 @@
 import test_tabs { css, wait }
 import ../river/point { Point }
-import ../searcher { Searcher, arrive, first_divide, first_whirl, middle, pier_nose }
+import ../testing/searcher { Searcher, arrive, first_divide, first_whirl, middle, pier_nose }
 
 with test_tabs
 
@@ -15,11 +15,11 @@ fn come_back_to(logbook: Str) -> Searcher {
 test "marks outlast a reload, and aren't entered again after it" {
   set_time_limit(120s)
   her = arrive()
-  her.click(first_whirl)
+  her.click_place(first_whirl)
   her.tab.reload()
   wait(500ms)
   expect her.tallies() == ["1 of 4", "0 of 11"]
-  her.click(first_whirl)
+  her.click_place(first_whirl)
   expect her.tallies() == ["1 of 4", "0 of 11"]
 }
 
@@ -30,7 +30,7 @@ test "marks are saved where they outlast a crash, along with those from an earli
   her.tab.store(:local, "logbooks", `{"1-short":{"entries":[0]},"2-long":{"entries":[3]}}`)
   her.tab.reload()
   wait(500ms)
-  her.click(first_whirl)
+  her.click_place(first_whirl)
   expect her.tab.stored(:unsent, "logbooks")
     == `{"1-short":{"entries":[0,5],"misses":0,"hints":0,"casts":[]},"2-long":{"entries":[3],"misses":0,"hints":0,"casts":[]}}`
 
@@ -68,10 +68,10 @@ test "marks from before a river was redrawn aren't taken for marks on the new on
 test "two tabs share one notebook" {
   set_time_limit(120s)
   (her, him) = (arrive(), arrive())
-  her.click(first_divide)
-  him.click(first_divide)
-  him.click(pier_nose)
-  her.click(first_whirl)
+  her.click_place(first_divide)
+  him.click_place(first_divide)
+  him.click_place(pier_nose)
+  her.click_place(first_whirl)
   wait(500ms)
   expect her.tallies() == ["1 of 4", "2 of 11"] and him.tallies() == her.tallies()
 }
@@ -90,14 +90,14 @@ test "the status line follows when another tab finishes the map, or starts it ag
 test "the search goes on when nothing can be saved" {
   her = arrive()
   her.tab.set_storage_full(true)
-  her.click(first_whirl)
-  her.click(first_divide)
+  her.click_place(first_whirl)
+  her.click_place(first_divide)
   expect her.tallies() == ["1 of 4", "1 of 11"]
 }
 
 test "a damaged save makes no false or double entries" {
   her = come_back_to(each(`{"entries":[5,5]}`, `{"entries":[-1,15]}`))
-  her.click(first_whirl)
+  her.click_place(first_whirl)
   expect her.tallies() == ["1 of 4", "0 of 11"]
 }
 
@@ -107,7 +107,7 @@ test "a damaged logbook doesn't take another river's marks with it" {
   expect her.tallies() == ["1 of 4", "0 of 11"]
 
   // The next save sets the damaged text aside.
-  her.click(first_divide)
+  her.click_place(first_divide)
   expect (her.tab.stored(:unsent, "logbooks.replaced") else "").contains("[1,1]")
 }
 
@@ -122,7 +122,7 @@ test "a leaf that's dropped on a finished map isn't counted as a miss" {
   her = come_back_to(`{"entries":[0,1,2,3,4,5,6,7,8,9,10,11,12,13,14],"misses":3,"hints":1}`)
   her.tab.click("Watch the boot")
   wait(2s)
-  her.click_pixel(middle + Point(0.0, -200.0))
+  her.click_canvas_pixel(middle + Point(0.0, -200.0))
   expect her.message().starts_with("The water runs on there.")
   expect her.tab.texts(css(".ending p")) == ["Found in The Slow Waltz after 3 misses and 1 hint"]
 }
@@ -130,7 +130,7 @@ test "a leaf that's dropped on a finished map isn't counted as a miss" {
 test "starting again rubs out the marks, but only if she's sure" {
   set_time_limit(120s)
   her = arrive()
-  her.click(first_whirl)
+  her.click_place(first_whirl)
   her.tab.click("Start again")
   her.tab.click("Cancel")
   expect her.tallies() == ["1 of 4", "0 of 11"]

@@ -1,5 +1,5 @@
 import test_tabs { wait }
-import ../searcher { arrive }
+import ../testing/searcher { arrive }
 
 with test_tabs
 

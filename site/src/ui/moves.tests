@@ -1,5 +1,5 @@
 import test_tabs { css, wait }
-import ../searcher { arrive, first_divide, middle }
+import ../testing/searcher { arrive, first_divide, middle }
 
 with test_tabs
 
@@ -8,14 +8,14 @@ test "a hint rings the nearest unmarked point, and a second one closes in on it"
   her.tab.click("Hint")
   expect her.message() == "There’s a dividing point inside the ring, in open water."
   wait(2s)
-  her.click_pixel(middle)
+  her.click_canvas_pixel(middle)
   expect her.tallies() == ["0 of 4", "0 of 11"] and her.message().starts_with("Close, but")
   her.tab.click("Hint")
   wait(2s)
   her.center = first_divide
   on_ring = first_divide + Point(26.0, 3.0)
   expect her.color_of("#water", on_ring).a == 255
-  her.click_pixel(middle)
+  her.click_canvas_pixel(middle)
   wait(2s)
   expect her.tallies() == ["0 of 4", "1 of 11"] and her.color_of("#water", on_ring).a < 255
   her.tab.click("Hint")
@@ -25,7 +25,7 @@ test "a hint rings the nearest unmarked point, and a second one closes in on it"
 test "a miss drops a leaf, which floats away" {
   her = arrive()
   place = Point(640.0, -250.0)
-  her.click(place)
+  her.click_place(place)
   wait(250ms)
   leaf = her.color_of("#water", place + Point(7.0, 2.0))
   expect leaf.a == 255 and leaf.r > leaf.b + 80
@@ -39,7 +39,7 @@ test "a reach's tally takes the glass to that reach" {
   wait(2s)
   for _ in 0..2 { her.tab.click("Hint") }
   wait(2s)
-  her.click_pixel(middle)
+  her.click_canvas_pixel(middle)
   expect her.tab.texts(css(".reaches b")) == ["6 to find", "4 to find", "4 to find"]
 }
 

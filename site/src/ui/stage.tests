@@ -1,5 +1,5 @@
 import test_tabs { TestColor, css, wait }
-import ../searcher { Hand, arrive, first_divide, first_whirl, middle }
+import ../testing/searcher { Hand, arrive, first_divide, first_whirl, middle }
 
 with test_tabs
 
@@ -33,16 +33,16 @@ test "a drag that ends on a whirl doesn't mark it, and nor does a right click" {
   her.tab.right_click("The river")
   her.drag_to(first_whirl + 20.0)
   expect her.tallies() == ["0 of 4", "0 of 11"]
-  her.click(first_whirl)
+  her.click_place(first_whirl)
   expect her.tallies() == ["1 of 4", "0 of 11"]
 }
 
 test "a click on the paper marks nothing, and brings the glass there" {
   her = arrive()
-  her.click(Point(886.0, 152.0))
+  her.click_place(Point(886.0, 152.0))
   expect her.tallies() == ["0 of 4", "0 of 11"]
   wait(2s)
-  her.click_pixel(middle)
+  her.click_canvas_pixel(middle)
   expect her.tallies() == ["1 of 4", "0 of 11"]
 }
 
@@ -50,7 +50,7 @@ test "a mark lands where the pointer is after zooming" {
   her = arrive()
   her.tab.click("Zoom in")
   wait(2s)
-  her.click_pixel(middle + (first_whirl - her.center) * 2.0)
+  her.click_canvas_pixel(middle + (first_whirl - her.center) * 2.0)
   expect her.tallies() == ["1 of 4", "0 of 11"]
 }
 
@@ -73,14 +73,14 @@ test "the wheel zooms about the pointer" {
   her = arrive()
   for _ in 0..15 { her.tab.scroll_by("The river", 0.0, -200.0) }
   expect her.tab.is_disabled("Zoom in")
-  her.click_pixel(middle + (first_divide - her.center) * 3.0)
+  her.click_canvas_pixel(middle + (first_divide - her.center) * 3.0)
   expect her.tallies() == ["0 of 4", "1 of 11"]
 }
 
 test "a click on the bridge's deck costs nothing, and its pier can still be marked" {
   set_time_limit(120s)
   her = arrive()
-  her.poke(Point(278.0, 350.0))
+  her.click_window_pixel(Point(278.0, 350.0))
   expect her.misses() == 0 and her.message().starts_with("That’s the bridge.")
 
   // A leaf would float out from under the deck.
@@ -92,7 +92,7 @@ test "a click on the bridge's deck costs nothing, and its pier can still be mark
     }
   }
 
-  for pixel in [Point(197.0, 464.0), Point(343.0, 502.0)] { her.poke(pixel) }
+  for pixel in [Point(197.0, 464.0), Point(343.0, 502.0)] { her.click_window_pixel(pixel) }
   expect her.tallies() == ["0 of 4", "2 of 11"] and her.hooks() == "1 hook in hand"
 }
 
@@ -102,7 +102,7 @@ test "a tap on the status line, where it lies over the glass, is no mark and no 
   her.tab.resize(375, 553)
   her.tab.reload()
   wait(500ms)
-  her.poke(Point(187.0, 55.0), hand: :finger)
+  her.click_window_pixel(Point(187.0, 55.0), hand: :finger)
   expect her.notebooks() is none and her.message().starts_with("Drag the map")
 }
 
@@ -122,7 +122,7 @@ test "no part of the status line takes a mark or a miss, and the water beside it
   her.tab.resize(width, height)
   wait(500ms)
   box = her.tab.bounding_box(css(".message"))
-  cross = her.middle_of("The river")
+  cross = her.window_pixel_of("The river")
 
   // She brings a whirl just under it, with two drags. The first begins on the status line.
   bottom = box.y + box.height
@@ -139,11 +139,11 @@ test "no part of the status line takes a mark or a miss, and the water beside it
 
   for y in [bottom - 25.0, bottom - 1.0] {
     for x in [-60.0, -30.0, 0.0, 30.0, 60.0] {
-      her.poke(Point(cross.x + x, y), hand: hand)
+      her.click_window_pixel(Point(cross.x + x, y), hand: hand)
       expect her.notebooks() is none
     }
   }
 
-  her.poke(Point(cross.x, bottom + 2.0), hand: hand)
+  her.click_window_pixel(Point(cross.x, bottom + 2.0), hand: hand)
   expect her.tallies() == ["1 of 4", "0 of 11"]
 }

@@ -1,7 +1,7 @@
 import test_tabs { BoundingBox, css, wait }
 import ../river/point { Point }
 import ../river/river { generate }
-import ../searcher { Searcher, arrive, first_whirl, pier_nose, pier_tail, running_water }
+import ../testing/searcher { Searcher, arrive, first_whirl, pier_nose, pier_tail, running_water }
 
 with test_tabs
 
@@ -52,13 +52,13 @@ fn Searcher.mark_points(edit self, choice: Choice, ids: [Int]) {
 test "a mark lists its river, and a miss or a hint doesn't" {
   set_time_limit(120s)
   her = arrive()
-  her.click(running_water)
+  her.click_place(running_water)
   her.tab.click("Hint")
   her.open_list()
   expect not her.tab.is_visible("Your rivers") and her.lines().is_empty()
   her.tab.reload()
   wait(500ms)
-  her.click(pier_nose)
+  her.click_place(pier_nose)
   her.open_list()
   expect her.tab.is_visible("Your rivers")
   expect her.lines() == ["{short_river} You’re here 1 of 15 points marked"]
@@ -122,7 +122,7 @@ test "a new mark moves a river up, and a repeat, a miss, a hint or a refused cas
     == ["{medium_river} 2 of 24 points marked", "{short_river} You’re here 1 of 15 points marked"]
   her.tab.reload()
   wait(500ms)
-  her.click_pixel(Searcher { tab: her.tab }.pixel_of(pier_tail))
+  her.click_canvas_pixel(Searcher { tab: her.tab }.canvas_pixel_of(pier_tail))
   moved = [
     "{short_river} You’re here 2 of 15 points marked",
     "{medium_river} 2 of 24 points marked",
@@ -181,7 +181,7 @@ test "a mark keeps the order that another tab has saved, even before this one he
   set_time_limit(120s)
   her = come_back_to(`{"2-short":{"entries":[0]},"3-short":{"entries":[0]}}`)
   her.tab.store(:unsent, "recent-rivers", `[{"number":3,"length":"short"}]`, is_heard: false)
-  her.click(first_whirl)
+  her.click_place(first_whirl)
   expect her.read_list().map(line => line.first_bytes(7)) == ["River 1", "River 3", "River 2"]
 }
 
@@ -294,6 +294,6 @@ test "the second click of a double click on a line doesn't land on the map" {
 
   // A click there does count once the moment has passed.
   wait(1s)
-  her.click_pixel(Point(box.x, box.y) + 10.0)
+  her.click_canvas_pixel(Point(box.x, box.y) + 10.0)
   expect her.notebooks() != before
 }

@@ -1,7 +1,10 @@
 // Plays the page as a person would, with the pointer.
+//
+// A place is in the river's units. A canvas pixel is counted from the map's top left corner, and a
+// window pixel from the window's.
 import test_tabs { BrowserTab, TestColor, css, open_tab, wait }
-import ./river/point { Point }
-import ./search/shelf { read_shelf }
+import ../river/point { Point }
+import ../search/shelf { read_shelf }
 
 // Places on the first river.
 pub const pier_nose = Point(257.0, -96.0)
@@ -25,11 +28,11 @@ pub fn arrive(address: Str = "/", browser: Str = "tab") -> Searcher {
   Searcher { tab }
 }
 
-pub fn Searcher.pixel_of(self, place: Point) -> Point { place - @center + middle }
+pub fn Searcher.canvas_pixel_of(self, place: Point) -> Point { place - @center + middle }
 
-pub fn Searcher.click(self, place: Point) { @click_pixel(@pixel_of(place)) }
+pub fn Searcher.click_place(self, place: Point) { @click_canvas_pixel(@canvas_pixel_of(place)) }
 
-pub fn Searcher.click_pixel(self, pixel: Point) {
+pub fn Searcher.click_canvas_pixel(self, pixel: Point) {
   @tab.point_at("The river", pixel.x, pixel.y)
   @tab.pointer_down()
   @tab.pointer_up()
@@ -37,8 +40,8 @@ pub fn Searcher.click_pixel(self, pixel: Point) {
 
 pub type Hand = mouse | finger
 
-// Clicks or taps whatever is at this place in the window.
-pub fn Searcher.poke(self, pixel: Point, hand: Hand = :mouse) {
+// Clicks or taps whatever is there, even a button or a dialog.
+pub fn Searcher.click_window_pixel(self, pixel: Point, hand: Hand = :mouse) {
   top = if @tab.count(css("dialog[open]")) > 0 { css("dialog[open]") } else { css("html") }
   box = @tab.bounding_box(top)
   (x, y) = (pixel.x - box.x, pixel.y - box.y)
@@ -55,13 +58,14 @@ pub fn Searcher.poke(self, pixel: Point, hand: Hand = :mouse) {
   }
 }
 
-pub fn Searcher.poke_twice(self, pixel: Point, hand: Hand = :mouse) {
-  @poke(pixel, hand: hand)
+pub fn Searcher.double_click_window_pixel(self, pixel: Point, hand: Hand = :mouse) {
+  @click_window_pixel(pixel, hand: hand)
   wait(150ms)
-  @poke(pixel, hand: hand)
+  @click_window_pixel(pixel, hand: hand)
 }
 
-pub fn Searcher.middle_of(self, target: Str) -> Point {
+// The middle of an element.
+pub fn Searcher.window_pixel_of(self, target: Str) -> Point {
   box = @tab.bounding_box(target)
   Point(box.x + box.width / 2.0, box.y + box.height / 2.0)
 }
@@ -82,7 +86,7 @@ pub fn Searcher.drag_to(edit self, place: Point) {
 
 pub fn Searcher.mark(edit self, place: Point) {
   if place.distance_to(@center) > 200.0 { @drag_to(place) }
-  @click(place)
+  @click_place(place)
 }
 
 pub fn Searcher.hold(self, key: Str) {
@@ -106,7 +110,7 @@ pub fn Searcher.misses(self) -> Int {
 }
 
 pub fn Searcher.color_of(self, canvas: Str, place: Point) -> TestColor {
-  pixel = @pixel_of(place)
+  pixel = @canvas_pixel_of(place)
   @tab.color_at(css(canvas), pixel.x, pixel.y)
 }
 
