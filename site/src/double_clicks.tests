@@ -1,6 +1,7 @@
 // A double click does just what its first click does.
 import test_tabs { TestColor, css, wait }
 import ./river/point { Point }
+import ./testing/fixtures { ready_to_cast }
 import ./testing/searcher { Hand, Searcher, arrive, first_whirl, middle }
 
 with test_tabs
@@ -54,10 +55,7 @@ data Twins { once: Searcher, twice: Searcher, rhythm: Rhythm }
 // Each has a hook and a charted eddy, so a stray click could cost a cast too.
 fn Twins.new(rhythm: Rhythm) -> Twins {
   twins = Twins { once: arrive(browser: "once"), twice: arrive(browser: "twice"), rhythm }
-  for her in [twins.once, twins.twice] {
-    her.tab.store(:unsent, "logbooks", `{"1-short":{"entries":[0,2,6,7]}}`)
-  }
-
+  for her in [twins.once, twins.twice] { her.keep([ready_to_cast]) }
   wait(3s)
   twins
 }

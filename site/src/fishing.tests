@@ -1,9 +1,12 @@
 // Fishing for the boot on the page, from freeing a hook to starting again.
 import test_tabs { TestColor, css, wait }
 import ./river/point { Point }
-import ./river/river { Choice, generate }
+import ./river/river { Choice }
+import ./testing/fixtures {
+  Saved, after_catch, after_empty_cast, empty_cast, every_point, ready_to_cast,
+}
 import ./testing/searcher {
-  Searcher, arrive, first_whirl, last_whirl, pier_nose, pier_tail, running_water,
+  Searcher, arrive, come_back_to, first_whirl, last_whirl, pier_nose, pier_tail, running_water,
 }
 
 with test_tabs
@@ -47,35 +50,8 @@ test "a pier's last point frees its hook, once" {
 
 const ladle_whirl = Point(886.0, 152.0)
 
-// A logbook in which she has cast the north pier's hook into Otter's Ladle, and one in which she
-// has gone on to hook the boot with the south pier's.
-const empty_cast = `{"eddy":1,"marked":4,"misses":0,"hints":0}`
-const after_empty_cast = `{"entries":[0,2,6,7],"casts":[` + empty_cast + `]}`
-
-const after_catch = `{"entries":[0,2,6,7,14,13,1,3],"casts":[`
-  + empty_cast
-  + `,{"eddy":3,"marked":8,"misses":0,"hints":0}]}`
-
 const catch_figures =
   "Hooked in The Slow Waltz with 8 of 15 points marked, after 1 empty cast, 0 misses and 0 hints"
-
-fn come_back_to(logbook: Str) -> Searcher {
-  her = arrive()
-  her.keep(logbook)
-  her.tab.reload()
-  wait(500ms)
-  her
-}
-
-// Saves the first river's logbook, as another tab would.
-fn Searcher.keep(self, logbook: Str, is_heard: Bool = true) {
-  @tab.store(:unsent, "logbooks", `{"1-short":` + logbook + `}`, is_heard: is_heard)
-}
-
-fn Searcher.mark_points(edit self, ids: [Int], choice: Choice = Choice {}) {
-  points = generate(choice).points
-  for id in ids { @mark(points[id].at) }
-}
 
 // Returns what the status line then says.
 fn Searcher.cast_at(edit self, place: Point) -> Text {
@@ -90,7 +66,7 @@ fn Searcher.crossed_off(self) -> List<Text> { @tab.texts(css(".ruled-out b")) }
 
 test "a cast needs a charted eddy, is made once, and crosses the eddy off if it's empty" {
   set_time_limit(240s)
-  var her = come_back_to(`{"entries":[0,2]}`)
+  var her = come_back_to([Saved { entries: [0, 2] }])
   him = arrive()
   in_the_open = her.cast_at(running_water)
   expect in_the_open.starts_with("The cross isn’t in a charted eddy.")
@@ -104,14 +80,14 @@ test "a cast needs a charted eddy, is made once, and crosses the eddy off if it'
   expect her.tab.texts(css(".chapter-whirl li"))[0].ends_with("The hook came up empty.")
   expect her.cast_at(ladle_whirl).starts_with("That eddy is crossed off")
   expect her.tab.stored(:unsent, "logbooks")
-    == `{"1-short":{"entries":[0,2,6,7],"misses":0,"hints":0,"casts":[` + empty_cast + `]}}`
+    == `{"1-short":{"entries":[0,2,6,7],"misses":0,"hints":0,"casts":[{"eddy":1,"marked":4,"misses":0,"hints":0}]}}`
   wait(500ms)
   expect him.tab.texts(css(".notebook")) == her.tab.texts(css(".notebook"))
 }
 
 test "with another hook, a cast from the notebook raises the boot" {
   set_time_limit(240s)
-  var her = come_back_to(after_empty_cast)
+  var her = come_back_to([after_empty_cast])
   her.mark_points([14, 13])
   expect not her.tab.is_visible("Cast here")
   expect her.cast_at(last_whirl).starts_with("You hold no hook.")
@@ -130,7 +106,7 @@ test "with another hook, a cast from the notebook raises the boot" {
 
 test "once the boot is hooked the search goes on, but casts and figures don't" {
   set_time_limit(240s)
-  var her = come_back_to(after_catch)
+  var her = come_back_to([after_catch])
   expect her.message().starts_with("You’ve hooked the boot")
   her.mark(running_water)
   her.tab.click("Hint")
@@ -151,7 +127,7 @@ test "once the boot is hooked the search goes on, but casts and figures don't" {
 
 test "starting again sinks the boot, forgets the casts, and snags every hook again" {
   set_time_limit(240s)
-  var her = come_back_to(after_catch)
+  var her = come_back_to([after_catch])
   her.drag_to(last_whirl)
   expect her.sees_boot() and her.sees_flag()
   her.tab.click("Start again")
@@ -167,7 +143,7 @@ test "starting again sinks the boot, forgets the casts, and snags every hook aga
 
 test "a logbook from before there was fishing has its hooks, and can end as it always did" {
   set_time_limit(240s)
-  var her = come_back_to(`{"entries":[0,1,2,3,4,5],"misses":2,"hints":1}`)
+  var her = come_back_to([Saved { entries: [0, 1, 2, 3, 4, 5], misses: 2, hints: 1 }])
   expect her.tab.count(css(".entry")) == 6 and her.hooks() == "2 hooks in hand"
   expect her.cast_at(first_whirl).starts_with("That eddy is crossed off")
   expect her.hooks() == "2 hooks in hand" and not her.tab.is_visible("Cast here")
@@ -177,7 +153,7 @@ test "a logbook from before there was fishing has its hooks, and can end as it a
 
 test "a map that's finished without hooking the boot gives its empty casts" {
   set_time_limit(120s)
-  her = come_back_to(after_empty_cast.replace("0,2,6,7", "0,1,2,3,4,5,6,7,8,9,10,11,12,13,14"))
+  her = come_back_to([Saved { entries: every_point, casts: [empty_cast] }])
   expect her.ending() == ["Found in The Slow Waltz after 1 empty cast, 0 misses and 0 hints"]
   expect not her.tab.is_visible("Cast here")
 }
@@ -200,8 +176,8 @@ test "a cast tells apart two eddies that share their dividing points" {
 
 test "two tabs can't spend one hook, even if one hasn't yet heard of the other's cast" {
   set_time_limit(120s)
-  her = come_back_to(`{"entries":[0,2,14,13]}`)
-  her.keep(after_empty_cast.replace("0,2,6,7", "0,2,14,13,6,7"), is_heard: false)
+  her = come_back_to([Saved { entries: [0, 2, 14, 13] }])
+  her.keep([Saved { entries: [0, 2, 14, 13, 6, 7], casts: [empty_cast] }], is_heard: false)
   her.tab.click("Cast here")
   expect her.message().starts_with("You hold no hook.") and her.ending().is_empty()
   expect her.crossed_off() == ["Otter’s Ladle"]
@@ -210,17 +186,17 @@ test "two tabs can't spend one hook, even if one hasn't yet heard of the other's
 test "the status line follows when another tab hooks the boot, or starts again" {
   set_time_limit(120s)
   her = arrive()
-  her.keep(after_catch)
+  her.keep([after_catch])
   wait(500ms)
   expect her.message().starts_with("You’ve hooked the boot") and her.ending() == [catch_figures]
-  her.keep("\{}")
+  her.keep([Saved {}])
   wait(500ms)
   expect her.message().starts_with("Drag the map")
 }
 
 test "a double click on one eddy's button doesn't cast into the next" {
   set_time_limit(120s)
-  her = come_back_to(`{"entries":[0,1,2,3,6,7,13,14]}`)
+  her = come_back_to([Saved { entries: [0, 1, 2, 3, 6, 7, 13, 14] }])
   expect her.tab.count(css(".cast")) == 2
   her.tab.double_click(css(".chapter-whirl li:first-child .cast"))
   expect her.crossed_off() == ["Otter’s Ladle"] and her.hooks() == "1 hook in hand"
@@ -234,17 +210,17 @@ fn Searcher.sees_streams(self) -> Bool {
 test "the streams are inked at the last mark, and not when the boot is hooked" {
   set_time_limit(240s)
   her = arrive()
-  her.keep(after_catch.replace("13,1,3", "13,1,3,4,5,8,9,10,11"))
+  her.keep([after_catch.and_marks([4, 5, 8, 9, 10, 11])])
   wait(5s)
   expect her.ending() == [catch_figures] and not her.sees_streams()
-  her.keep(after_catch.replace("13,1,3", "13,1,3,4,5,8,9,10,11,12"))
+  her.keep([after_catch.and_marks([4, 5, 8, 9, 10, 11, 12])])
   wait(5s)
   expect her.sees_streams()
 }
 
 test "a cast is seen where it lands, for a while, and a refused one isn't" {
   set_time_limit(120s)
-  var her = come_back_to(`{"entries":[0,2,6,7]}`)
+  var her = come_back_to([ready_to_cast])
   shank = ladle_whirl + Point(6.0, 0.0)
   her.tab.click("Cast here")
 

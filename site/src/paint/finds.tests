@@ -1,6 +1,7 @@
 import test_tabs { BoundingBox, TestColor, css, wait }
 import ../river/river { Choice, generate }
 import ../search/labels { place_flag }
+import ../testing/fixtures { Saved, first_points }
 import ../testing/searcher { arrive }
 
 with test_tabs
@@ -11,10 +12,9 @@ const flag_red = TestColor { r: 168, g: 56, b: 32, a: 255 }
 fn expect_clear_flag(choice: Choice, window: (Int, Int)) {
   made = generate(choice)
   title = "{choice.number}-{choice.length.name}"
-  entries = List.filled_by(made.points.size, id => "{id}").join(",")
   her = arrive(address: "/?river={choice.number}&length={choice.length.name}")
   her.tab.resize(window.0, window.1)
-  her.tab.store(:unsent, "logbooks", "\{\"{title}\":\{\"entries\":[{entries}]}}")
+  her.keep([Saved { title, entries: first_points(made.points.size) }])
   her.tab.reload()
   wait(4s)
 

@@ -1,5 +1,6 @@
 import json
 import ../river/river { Choice, generate }
+import ../testing/fixtures { Saved, SavedCast }
 
 // The rules as the ticket words them, kept as running totals.
 data Model {
@@ -164,7 +165,7 @@ test "a cast goes into the eddy whose rim encloses it, right up to that rim" (ch
 
 test "a damaged save leaves her no fewer hooks than none, and can't cross off the boot's eddy" {
   made = generate(Choice {})
-  casts = [-1, 99, 1, 1, 3].map(eddy => "\{\"eddy\":{eddy},\"marked\":0,\"misses\":0,\"hints\":0}")
-  logbook = json.decode<Logbook>("\{\"entries\":[0,2],\"casts\":[{casts.join(",")}]}")
+  casts = [-1, 99, 1, 1, 3].map(eddy => SavedCast { eddy, marked: 0 })
+  logbook = json.decode<Logbook>(json.encode(Saved { entries: [0, 2], casts }))
   expect logbook.hooks_held(made) == 0 and not Mystery(made).is_ruled_out(3, made, logbook)
 }

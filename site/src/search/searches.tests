@@ -1,3 +1,4 @@
+import ../testing/fixtures { Saved, text_of }
 import ./shelf { read_shelf }
 
 fn listed_titles(saved: Str, recent: [Choice] = []) -> List<Text> {
@@ -14,7 +15,7 @@ test "misses and hints don't list a river, and nor does having been added to onc
 }
 
 fn one_mark_on(titles: [Str]) -> Text {
-  "\{" + titles.map(title => "\"{title}\":\{\"entries\":[0]}").join(",") + "}"
+  text_of(titles.map(title => Saved { title, entries: [0] }))
 }
 
 test "the latest comes first, and older rivers come last, by number and then by length" {

@@ -1,17 +1,14 @@
 import json
 import ../river/river { Choice, generate }
+import ../testing/fixtures { Saved, SavedCast, first_points }
 
 // On the first river, the boot is in eddy 3.
 fn standing_after(entries: [Int], casts: [Int] = []) -> Standing? {
   made = generate(Choice {})
-  written = casts.map(eddy => json.fill(`{"eddy":?,"marked":4,"misses":0,"hints":0}`, eddy))
-  logbook = json.decode<Logbook>(
-    "\{\"entries\":{json.encode(entries)},\"misses\":2,\"casts\":[{written.join(",")}]}"
-  )
+  saved = Saved { entries, misses: 2, casts: casts.map(eddy => SavedCast { eddy, marked: 4 }) }
+  logbook = json.decode<Logbook>(json.encode(saved))
   Outline(made, Mystery(made)).standing(logbook)
 }
-
-fn first_points(count: Int) -> List<Int> { List.filled_by(count, id => id) }
 
 test "the boot's eddy isn't named until it's hooked, or the last point is marked" {
   expect standing_after([]) is none

@@ -4,7 +4,9 @@
 // window pixel from the window's.
 import test_tabs { BrowserTab, TestColor, css, open_tab, wait }
 import ../river/point { Point }
+import ../river/river { Choice, generate }
 import ../search/shelf { read_shelf }
+import ./fixtures { Saved, text_of }
 
 // Places on the first river.
 pub const pier_nose = Point(257.0, -96.0)
@@ -26,6 +28,20 @@ pub fn arrive(address: Str = "/", browser: Str = "tab") -> Searcher {
   tab.set_frame_rate(4)
   wait(500ms)
   Searcher { tab }
+}
+
+// Opens the page in a browser that already has these logbooks.
+pub fn come_back_to(logbooks: [Saved], address: Str = "/") -> Searcher {
+  her = arrive(address: address)
+  her.keep(logbooks)
+  her.tab.reload()
+  wait(500ms)
+  her
+}
+
+// Saves these in place of all her logbooks, as another tab would.
+pub fn Searcher.keep(self, logbooks: [Saved], is_heard: Bool = true) {
+  @tab.store(:unsent, "logbooks", text_of(logbooks), is_heard: is_heard)
 }
 
 pub fn Searcher.canvas_pixel_of(self, place: Point) -> Point { place - @center + middle }
@@ -87,6 +103,11 @@ pub fn Searcher.drag_to(edit self, place: Point) {
 pub fn Searcher.mark(edit self, place: Point) {
   if place.distance_to(@center) > 200.0 { @drag_to(place) }
   @click_place(place)
+}
+
+pub fn Searcher.mark_points(edit self, ids: [Int], choice: Choice = Choice {}) {
+  points = generate(choice).points
+  for id in ids { @mark(points[id].at) }
 }
 
 pub fn Searcher.hold(self, key: Str) {

@@ -1,16 +1,9 @@
 import test_tabs { css, wait }
 import ../river/point { Point }
-import ../testing/searcher { Searcher, arrive, first_divide, first_whirl, middle, pier_nose }
+import ../testing/fixtures { Saved, every_point }
+import ../testing/searcher { arrive, come_back_to, first_divide, first_whirl, middle, pier_nose }
 
 with test_tabs
-
-fn come_back_to(logbook: Str) -> Searcher {
-  her = arrive()
-  her.tab.store(:unsent, "logbooks", `{"1-short":` + logbook + `}`)
-  her.tab.reload()
-  wait(500ms)
-  her
-}
 
 test "marks outlast a reload, and aren't entered again after it" {
   set_time_limit(120s)
@@ -46,10 +39,8 @@ test "a mark that was saved at the far end of a longer river is still at the sam
   set_time_limit(120s)
   (length, id, place) =
     each(("medium", 23, Point(2456.0, -162.0)), ("long", 36, Point(4158.0, 195.0)))
-  var her = arrive(address: "/?river=1&length={length}")
-  her.tab.store(:unsent, "logbooks", "\{\"1-{length}\":\{\"entries\":[{id}]}}")
-  her.tab.reload()
-  wait(500ms)
+  saved = Saved { title: "1-{length}", entries: [id] }
+  var her = come_back_to([saved], address: "/?river=1&length={length}")
   her.mark(place)
   expect her.message() == "That one is already in your notebook."
 }
@@ -57,10 +48,10 @@ test "a mark that was saved at the far end of a longer river is still at the sam
 test "marks from before a river was redrawn aren't taken for marks on the new one" {
   set_time_limit(120s)
   her = arrive(address: "/?river=18958&length=short")
-  her.tab.store(:unsent, "logbooks", `{"18958-short":{"entries":[0,1,2]}}`)
+  her.keep([Saved { title: "18958-short", entries: [0, 1, 2] }])
   her.tab.reload()
   expect her.tab.count(css(".entry")) == 0
-  her.tab.store(:unsent, "logbooks", `{"18958-short-redrawn":{"entries":[0,1,2]}}`)
+  her.keep([Saved { title: "18958-short-redrawn", entries: [0, 1, 2] }])
   her.tab.reload()
   expect her.tab.count(css(".entry")) == 3
 }
@@ -79,10 +70,10 @@ test "two tabs share one notebook" {
 test "the status line follows when another tab finishes the map, or starts it again" {
   set_time_limit(120s)
   her = arrive()
-  her.tab.store(:unsent, "logbooks", `{"1-short":{"entries":[0,1,2,3,4,5,6,7,8,9,10,11,12,13,14]}}`)
+  her.keep([Saved { entries: every_point }])
   wait(500ms)
   expect her.message().starts_with("The map is finished.")
-  her.tab.store(:unsent, "logbooks", `{"1-short":{}}`)
+  her.keep([Saved {}])
   wait(500ms)
   expect her.message().starts_with("Drag the map")
 }
@@ -96,14 +87,14 @@ test "the search goes on when nothing can be saved" {
 }
 
 test "a damaged save makes no false or double entries" {
-  her = come_back_to(each(`{"entries":[5,5]}`, `{"entries":[-1,15]}`))
+  her = come_back_to([each(Saved { entries: [5, 5] }, Saved { entries: [-1, 15] })])
   her.click_place(first_whirl)
   expect her.tallies() == ["1 of 4", "0 of 11"]
 }
 
 test "a damaged logbook doesn't take another river's marks with it" {
   set_time_limit(120s)
-  her = come_back_to(`{"entries":[5]},"2-short":{"entries":[1,1]}`)
+  her = come_back_to([Saved { entries: [5] }, Saved { title: "2-short", entries: [1, 1] }])
   expect her.tallies() == ["1 of 4", "0 of 11"]
 
   // The next save sets the damaged text aside.
@@ -112,14 +103,14 @@ test "a damaged logbook doesn't take another river's marks with it" {
 }
 
 test "a finished map is still finished when she comes back" {
-  her = come_back_to(`{"entries":[0,1,2,3,4,5,6,7,8,9,10,11,12,13,14],"misses":3,"hints":1}`)
+  her = come_back_to([Saved { entries: every_point, misses: 3, hints: 1 }])
   expect her.message().starts_with("The map is finished.") and her.tab.is_disabled("Hint")
   expect her.tab.texts(css(".ending p")) == ["Found in The Slow Waltz after 3 misses and 1 hint"]
 }
 
 test "a leaf that's dropped on a finished map isn't counted as a miss" {
   set_time_limit(120s)
-  her = come_back_to(`{"entries":[0,1,2,3,4,5,6,7,8,9,10,11,12,13,14],"misses":3,"hints":1}`)
+  her = come_back_to([Saved { entries: every_point, misses: 3, hints: 1 }])
   her.tab.click("Watch the boot")
   wait(2s)
   her.click_canvas_pixel(middle + Point(0.0, -200.0))
@@ -143,7 +134,7 @@ test "starting again rubs out the marks, but only if she's sure" {
 // The claim in app.stet asks for a yes, but not that it was about the river that's open.
 test "going Back withdraws the question, so a yes can't rub out another river" {
   set_time_limit(120s)
-  her = come_back_to(`{"entries":[5]},"2-short":{"entries":[0]}`)
+  her = come_back_to([Saved { entries: [5] }, Saved { title: "2-short", entries: [0] }])
   her.tab.click("Another river")
   her.tab.type("River number", "2")
   her.tab.click("Set out")

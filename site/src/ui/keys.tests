@@ -1,4 +1,5 @@
 import test_tabs { wait }
+import ../testing/fixtures { Saved, text_of }
 import ../testing/searcher { arrive }
 
 with test_tabs
@@ -50,7 +51,6 @@ test "each key that the notebook counts is counted once, however long it's held"
   her.tab.focus("The river")
   for (key, misses, hints) in [("m", 1, 0), ("enter", 2, 0), ("h", 2, 1)] {
     her.hold(key)
-    expect her.tab.stored(:unsent, "logbooks")
-      == "\{\"1-short\":\{\"entries\":[],\"misses\":{misses},\"hints\":{hints},\"casts\":[]}}"
+    expect her.notebooks() == text_of([Saved { entries: [], misses, hints, casts: [] }])
   }
 }

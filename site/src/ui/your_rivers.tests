@@ -1,7 +1,10 @@
 import test_tabs { BoundingBox, css, wait }
 import ../river/point { Point }
 import ../river/river { generate }
-import ../testing/searcher { Searcher, arrive, first_whirl, pier_nose, pier_tail, running_water }
+import ../testing/fixtures { Saved, first_points }
+import ../testing/searcher {
+  Searcher, arrive, come_back_to, first_whirl, pier_nose, pier_tail, running_water,
+}
 
 with test_tabs
 
@@ -11,14 +14,6 @@ const medium = Choice { length: :medium }
 
 // Where the glass is when a river opens.
 const beginning = Point(520.0, -160.0)
-
-fn come_back_to(logbooks: Str) -> Searcher {
-  her = arrive()
-  her.tab.store(:unsent, "logbooks", logbooks)
-  her.tab.reload()
-  wait(500ms)
-  her
-}
 
 fn Searcher.open_list(self) {
   @tab.click("Another river")
@@ -42,11 +37,6 @@ fn Searcher.go_back_to(edit self, name: Str) {
   @tab.click(line_of(name))
   wait(1s)
   @center = beginning
-}
-
-fn Searcher.mark_points(edit self, choice: Choice, ids: [Int]) {
-  points = generate(choice).points
-  for id in ids { @mark(points[id].at) }
 }
 
 test "a mark lists its river, and a miss or a hint doesn't" {
@@ -74,7 +64,7 @@ test "a line is chosen by keyboard, and Back returns from its river" {
   her.tab.click("Set out")
   wait(1s)
   her.center = beginning
-  her.mark_points(medium, [0, 1])
+  her.mark_points([0, 1], choice: medium)
   before = her.notebooks()
   her.open_list()
   expect her.lines()
@@ -92,7 +82,7 @@ test "a line is chosen by keyboard, and Back returns from its river" {
 
 test "the open river's line only closes the dialog" {
   set_time_limit(120s)
-  var her = come_back_to(`{"1-short":{"entries":[0]},"2-short":{"entries":[0]}}`)
+  var her = come_back_to([Saved { entries: [0] }, Saved { title: "2-short", entries: [0] }])
   her.go_back_to("River 2")
   her.tab.click("Hint")
   hint = her.message()
@@ -109,7 +99,7 @@ test "a new mark moves a river up, and a repeat, a miss, a hint or a refused cas
   her.tab.visit("/?river=1&length=medium")
   wait(500ms)
   her.center = beginning
-  her.mark_points(medium, [0, 1])
+  her.mark_points([0, 1], choice: medium)
   her.go_back_to(short_river)
   her.mark(pier_nose)
   expect her.message() == "That one is already in your notebook."
@@ -134,11 +124,11 @@ test "a new mark moves a river up, and a repeat, a miss, a hint or a refused cas
 
 test "a cast moves its river up, and only one that hooks the boot names its eddy" {
   set_time_limit(240s)
-  var her = come_back_to(`{"1-short":{"entries":[0,2]},"1-medium":{"entries":[0,1]}}`)
+  var her = come_back_to([Saved { entries: [0, 2] }, Saved { title: "1-medium", entries: [0, 1] }])
   (charting, news) = each(([13, 14], "Hooked in The Slow Waltz, "), ([6, 7], ""))
-  her.mark_points(Choice {}, charting)
+  her.mark_points(charting)
   her.go_back_to(medium_river)
-  her.mark_points(medium, [2])
+  her.mark_points([2], choice: medium)
   her.go_back_to(short_river)
   expect her.read_list()[0] == "{medium_river} 3 of 24 points marked"
   her.tab.click("Cast here")
@@ -150,24 +140,24 @@ test "a cast moves its river up, and only one that hooks the boot names its eddy
 
 test "after the boot is hooked, a line has today's count, until the map is finished" {
   set_time_limit(240s)
-  var her = come_back_to(`{"1-short":{"entries":[0,2,13,14]}}`)
+  var her = come_back_to([Saved { entries: [0, 2, 13, 14] }])
   her.tab.click("Cast here")
   her.tab.reload()
   wait(500ms)
-  her.mark_points(Choice {}, [1])
+  her.mark_points([1])
   expect her.read_list()
     == ["{short_river} You’re here Hooked in The Slow Waltz, 5 of 15 points marked"]
   expect her.tab.has_text(css(".ending p"), "with 4 of 15 points marked")
-  her.mark_points(Choice {}, [3, 4, 5, 6, 7, 8, 9, 10, 11, 12])
+  her.mark_points([3, 4, 5, 6, 7, 8, 9, 10, 11, 12])
   expect her.read_list() == ["{short_river} You’re here Finished: hooked in The Slow Waltz"]
 }
 
 test "an open list follows what another tab marks, or starts again" {
   set_time_limit(240s)
-  her = come_back_to(`{"1-short":{"entries":[0]},"1-medium":{"entries":[0,1]}}`)
+  her = come_back_to([Saved { entries: [0] }, Saved { title: "1-medium", entries: [0, 1] }])
   her.open_list()
   var him = arrive(address: "/?river=1&length=medium")
-  him.mark_points(medium, [2])
+  him.mark_points([2], choice: medium)
   wait(500ms)
   expect her.lines()
     == ["{medium_river} 3 of 24 points marked", "{short_river} You’re here 1 of 15 points marked"]
@@ -179,7 +169,10 @@ test "an open list follows what another tab marks, or starts again" {
 
 test "a mark keeps the order that another tab has saved, even before this one hears of it" {
   set_time_limit(120s)
-  her = come_back_to(`{"2-short":{"entries":[0]},"3-short":{"entries":[0]}}`)
+  her = come_back_to([
+    Saved { title: "2-short", entries: [0] },
+    Saved { title: "3-short", entries: [0] },
+  ])
   her.tab.store(:unsent, "recent-rivers", `[{"number":3,"length":"short"}]`, is_heard: false)
   her.click_place(first_whirl)
   expect her.read_list().map(line => line.first_bytes(7)) == ["River 1", "River 3", "River 2"]
@@ -187,12 +180,11 @@ test "a mark keeps the order that another tab has saved, even before this one he
 
 test "rivers from before there was a list come last, until she adds to them" {
   set_time_limit(240s)
-  every_point = List.filled_by(24, id => "{id}").join(",")
-  var her = come_back_to(
-    `{"4242-long":{"entries":[0,1,2,3,4]},"152-medium":{"entries":[`
-      + every_point
-      + `]},"1-short":{"entries":[0,2]}}`
-  )
+  var her = come_back_to([
+    Saved { title: "4242-long", entries: first_points(5) },
+    Saved { title: "152-medium", entries: first_points(24) },
+    Saved { entries: [0, 2] },
+  ])
   twins = "River 152 · An afternoon"
   long = "River 4242 · A whole day out"
   (two, found) = ("2 of 15 points marked", "Finished: found in The Cauldron")
@@ -204,25 +196,25 @@ test "rivers from before there was a list come last, until she adds to them" {
     == ["{short_river} {two}", "{twins} You’re here {found}", "{long} 5 of 37 points marked"]
   her.go_back_to(long)
   expect her.notebooks() == before
-  her.mark_points(Choice { number: 4242, length: :long }, [5])
+  her.mark_points([5], choice: Choice { number: 4242, length: :long })
   expect her.read_list()
     == ["{long} You’re here 6 of 37 points marked", "{short_river} {two}", "{twins} {found}"]
 }
 
 test "a redrawn river is listed by the marks that its notebook shows, and by no others" {
   set_time_limit(120s)
-  her = come_back_to(`{"18958-short":{"entries":[0,1,2]},"2-short":{"entries":[-1,99]}}`)
+  before_redrawing = Saved { title: "18958-short", entries: [0, 1, 2] }
+  her = come_back_to([before_redrawing, Saved { title: "2-short", entries: [-1, 99] }])
   her.open_list()
   expect not her.tab.is_visible("Your rivers")
-  both = `{"18958-short":{"entries":[0,1,2]},"18958-short-redrawn":{"entries":[4]}}`
-  her.tab.store(:unsent, "logbooks", both)
+  her.keep([before_redrawing, Saved { title: "18958-short-redrawn", entries: [4] }])
   wait(500ms)
   total = generate(Choice { number: 18_958 }).points.size
   expect her.lines() == ["River 18958 · A short stroll 1 of {total} points marked"]
 }
 
-fn one_mark_on_each(count: Int) -> Text {
-  "\{" + List.filled_by(count, i => "\"{i + 1}-short\":\{\"entries\":[0]}").join(",") + "}"
+fn one_mark_on_each(count: Int) -> List<Saved> {
+  List.filled_by(count, i => Saved { title: "{i + 1}-short", entries: [0] })
 }
 
 fn lies_within(inner: BoundingBox, outer: BoundingBox) -> Bool {
