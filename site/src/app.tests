@@ -1,9 +1,10 @@
 import test_tabs { css, wait }
 import ./river/point { Point }
 import ./river/river { Choice, generate }
-import ./testing/searcher {
-  arrive, first_divide, first_whirl, last_whirl, middle, pier_nose, running_water,
+import ./testing/places {
+  first_divide, first_whirl, ladle_whirl, last_whirl, pier_nose, running_water,
 }
+import ./testing/searcher { arrive, middle }
 
 with test_tabs
 
@@ -45,7 +46,7 @@ test "an entry takes the glass back to its point" {
 
 test "charting an eddy brings up its lost thing, whose clue crosses eddies off" {
   var her = arrive()
-  her.mark(Point(886.0, 152.0))
+  her.mark(ladle_whirl)
   her.mark(first_whirl)
   expect her.message() == "A whirl: Widow’s Wheel. Now find the dividing point on its rim."
   expect her.tab.texts(css(".traits")) == [

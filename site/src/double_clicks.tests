@@ -1,8 +1,10 @@
 // A double click does just what its first click does.
 import test_tabs { TestColor, css, wait }
 import ./river/point { Point }
+import ./testing/colors { is_leaf }
 import ./testing/fixtures { ready_to_cast }
-import ./testing/searcher { Hand, Searcher, arrive, first_whirl, middle }
+import ./testing/places { first_whirl }
+import ./testing/searcher { Hand, Searcher, arrive, middle }
 
 with test_tabs
 
@@ -221,8 +223,7 @@ test "a double click drops one leaf" {
   for is_first in [true, false] {
     her.click_place(place)
     wait(250ms)
-    color = her.color_of("#water", place + Point(7.0, 2.0))
-    expect (color.a == 255 and color.r > color.b + 80) == is_first
+    expect is_leaf(her.color_of("#water", place + Point(7.0, 2.0))) == is_first
     wait(240ms)
   }
 }

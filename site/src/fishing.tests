@@ -1,17 +1,17 @@
 // Fishing for the boot on the page, from freeing a hook to starting again.
-import test_tabs { TestColor, css, wait }
+import test_tabs { css, wait }
 import ./river/point { Point }
 import ./river/river { Choice }
+import ./testing/colors { steel }
 import ./testing/fixtures {
   Saved, after_catch, after_empty_cast, empty_cast, every_point, ready_to_cast,
 }
-import ./testing/searcher {
-  Searcher, arrive, come_back_to, first_whirl, last_whirl, pier_nose, pier_tail, running_water,
+import ./testing/places {
+  first_whirl, ladle_whirl, last_whirl, opening_place, pier_nose, pier_tail, running_water,
 }
+import ./testing/searcher { Searcher, arrive, come_back_to }
 
 with test_tabs
-
-const steel = TestColor { r: 31, g: 78, b: 121, a: 255 }
 
 // The shanks of the hooks on the first river's north pier, south pier and boulder.
 const shanks = [Point(294.5, -82.0), Point(294.5, 199.0), Point(1477.5, 112.0)]
@@ -47,8 +47,6 @@ test "a pier's last point frees its hook, once" {
   her.tab.reload()
   expect her.hooks() == "1 hook in hand"
 }
-
-const ladle_whirl = Point(886.0, 152.0)
 
 const catch_figures =
   "Hooked in The Slow Waltz with 8 of 15 points marked, after 1 empty cast, 0 misses and 0 hints"
@@ -132,7 +130,7 @@ test "starting again sinks the boot, forgets the casts, and snags every hook aga
   expect her.sees_boot() and her.sees_flag()
   her.tab.click("Start again")
   her.tab.click("Rub them out")
-  her.center = Point(520.0, -160.0)
+  her.center = opening_place
   expect her.message().starts_with("Drag the map") and her.ending().is_empty()
   expect her.hooks() == "0 hooks in hand" and her.snagged_hooks() == [true, true, true]
   her.mark(ladle_whirl)

@@ -1,12 +1,11 @@
-import test_tabs { BoundingBox, TestColor, css, wait }
+import test_tabs { BoundingBox, css, wait }
 import ../river/river { Choice, generate }
 import ../search/labels { place_flag }
+import ../testing/colors { flag_red }
 import ../testing/fixtures { Saved, first_points }
 import ../testing/searcher { arrive }
 
 with test_tabs
-
-const flag_red = TestColor { r: 168, g: 56, b: 32, a: 255 }
 
 // Opens a finished map, and looks along the bare cloth above and below the flag's words.
 fn expect_clear_flag(choice: Choice, window: (Int, Int)) {

@@ -1,5 +1,6 @@
 import extra/gestures { Motion }
 import ../river/river { Choice }
+import ../testing/places { opening_place }
 import ./camera { Camera }
 import ./hint { Hint }
 
@@ -24,7 +25,7 @@ fn expect_one_entry_each(made: River) {
 
 test "any river is finished by taking hints, and by no mark before the last" (choice: Choice) {
   made = river.generate(choice)
-  var logbook = Logbook(), camera = Camera { center: Point(520.0, -160.0) }
+  var logbook = Logbook(), camera = Camera { center: opening_place }
   for _ in made.points {
     expect not logbook.has_finished(made)
     wide = hint.nearest_to(camera.center, made, logbook) else panic("no hint")

@@ -6,22 +6,16 @@ import test_tabs { BrowserTab, TestColor, css, open_tab, wait }
 import ../river/point { Point }
 import ../river/river { Choice, generate }
 import ../search/shelf { read_shelf }
+import ./colors { boot_red, flag_red }
 import ./fixtures { Saved, text_of }
-
-// Places on the first river.
-pub const pier_nose = Point(257.0, -96.0)
-pub const pier_tail = Point(403.0, -58.0)
-pub const first_divide = Point(574.0, -157.0)
-pub const first_whirl = Point(582.0, -62.0)
-pub const last_whirl = Point(1651.0, 135.0)
-pub const running_water = Point(480.0, -260.0)
+import ./places { last_whirl, opening_place }
 
 // The middle of the canvas, in pixels. At the usual size of window, a pixel is one of the river's
 // units.
 pub const middle = Point(460.0, 400.0)
 
 // She keeps her own reckoning of where the glass is, so that tests don't lean on the page's camera.
-pub data Searcher { tab: BrowserTab, center: Point = Point(520.0, -160.0) }
+pub data Searcher { tab: BrowserTab, center: Point = opening_place }
 
 pub fn arrive(address: Str = "/", browser: Str = "tab") -> Searcher {
   tab = open_tab(address, browser: browser)
@@ -140,12 +134,12 @@ pub fn Searcher.sees_boot(self) -> Bool {
   for _ in 0..32 {
     wait(250ms)
     color = @color_of("#water", last_whirl + Point(0.0, 32.0))
-    if color == (TestColor { r: 226, g: 69, b: 47, a: 255 }) { return true }
+    if color == boot_red { return true }
   }
 
   false
 }
 
 pub fn Searcher.sees_flag(self) -> Bool {
-  @color_of("#water", last_whirl + Point(68.0, 100.0)) == TestColor { r: 168, g: 56, b: 32, a: 255 }
+  @color_of("#water", last_whirl + Point(68.0, 100.0)) == flag_red
 }

@@ -1,5 +1,6 @@
 import test_tabs { css, wait }
-import ../testing/searcher { arrive, first_whirl }
+import ../testing/places { first_whirl }
+import ../testing/searcher { arrive }
 
 with test_tabs
 

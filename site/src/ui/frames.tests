@@ -1,11 +1,11 @@
 import test_tabs { TestColor, wait }
 import ../river/current { Current }
 import ../river/river { Choice, generate }
-import ../testing/searcher { Searcher, arrive, first_divide, first_whirl, pier_nose }
+import ../testing/colors { bare_water }
+import ../testing/places { first_divide, first_whirl, pier_nose }
+import ../testing/searcher { Searcher, arrive }
 
 with test_tabs
-
-const bare_water = TestColor { r: 228, g: 233, b: 217, a: 255 }
 
 fn is_red(color: TestColor) -> Bool { color.r > 150 and color.g < 90 and color.b < 70 }
 

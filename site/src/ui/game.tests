@@ -1,7 +1,8 @@
 import test_tabs { css, wait }
 import ../river/point { Point }
 import ../testing/fixtures { Saved, every_point }
-import ../testing/searcher { arrive, come_back_to, first_divide, first_whirl, middle, pier_nose }
+import ../testing/places { first_divide, first_whirl, pier_nose }
+import ../testing/searcher { arrive, come_back_to, middle }
 
 with test_tabs
 

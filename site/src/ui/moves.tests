@@ -1,5 +1,7 @@
 import test_tabs { css, wait }
-import ../testing/searcher { arrive, first_divide, middle }
+import ../testing/colors { is_leaf }
+import ../testing/places { first_divide }
+import ../testing/searcher { arrive, middle }
 
 with test_tabs
 
@@ -27,8 +29,7 @@ test "a miss drops a leaf, which floats away" {
   place = Point(640.0, -250.0)
   her.click_place(place)
   wait(250ms)
-  leaf = her.color_of("#water", place + Point(7.0, 2.0))
-  expect leaf.a == 255 and leaf.r > leaf.b + 80
+  expect is_leaf(her.color_of("#water", place + Point(7.0, 2.0)))
   wait(1s)
   expect her.color_of("#water", place + Point(7.0, 2.0)).a < 255
 }

@@ -1,11 +1,13 @@
-import test_tabs { TestColor, css, wait }
-import ../testing/searcher { Hand, arrive, first_divide, first_whirl, middle }
+import test_tabs { css, wait }
+import ../testing/colors { bare_water, is_leaf }
+import ../testing/places { first_divide, first_whirl, ladle_whirl }
+import ../testing/searcher { Hand, arrive, middle }
 
 with test_tabs
 
 test "the map can be dragged, and shown whole" {
   var her = arrive()
-  expect her.color_of("#land", Point(100.0, -20.0)) == TestColor { r: 228, g: 233, b: 217, a: 255 }
+  expect her.color_of("#land", Point(100.0, -20.0)) == bare_water
   her.drag_to(Point(200.0, 0.0))
   wait(500ms)
   expect her.color_of("#land", Point(-200.0, 0.0)).a == 0
@@ -39,7 +41,7 @@ test "a drag that ends on a whirl doesn't mark it, and nor does a right click" {
 
 test "a click on the paper marks nothing, and brings the glass there" {
   her = arrive()
-  her.click_place(Point(886.0, 152.0))
+  her.click_place(ladle_whirl)
   expect her.tallies() == ["0 of 4", "0 of 11"]
   wait(2s)
   her.click_canvas_pixel(middle)
@@ -87,8 +89,7 @@ test "a click on the bridge's deck costs nothing, and its pier can still be mark
   for _ in 0..6 {
     wait(250ms)
     for y in 340..=360 by 4 {
-      color = her.tab.color_at(css("#water"), 316.0, F64(y))
-      expect not (color.a == 255 and color.r > color.b + 80)
+      expect not is_leaf(her.tab.color_at(css("#water"), 316.0, F64(y)))
     }
   }
 

@@ -2,18 +2,14 @@ import test_tabs { BoundingBox, css, wait }
 import ../river/point { Point }
 import ../river/river { generate }
 import ../testing/fixtures { Saved, first_points }
-import ../testing/searcher {
-  Searcher, arrive, come_back_to, first_whirl, pier_nose, pier_tail, running_water,
-}
+import ../testing/places { first_whirl, opening_place, pier_nose, pier_tail, running_water }
+import ../testing/searcher { Searcher, arrive, come_back_to }
 
 with test_tabs
 
 const short_river = "River 1 · A short stroll"
 const medium_river = "River 1 · An afternoon"
 const medium = Choice { length: :medium }
-
-// Where the glass is when a river opens.
-const beginning = Point(520.0, -160.0)
 
 fn Searcher.open_list(self) {
   @tab.click("Another river")
@@ -36,7 +32,7 @@ fn Searcher.go_back_to(edit self, name: Str) {
   @open_list()
   @tab.click(line_of(name))
   wait(1s)
-  @center = beginning
+  @center = opening_place
 }
 
 test "a mark lists its river, and a miss or a hint doesn't" {
@@ -63,7 +59,7 @@ test "a line is chosen by keyboard, and Back returns from its river" {
   her.tab.type("River number", "1")
   her.tab.click("Set out")
   wait(1s)
-  her.center = beginning
+  her.center = opening_place
   her.mark_points([0, 1], choice: medium)
   before = her.notebooks()
   her.open_list()
@@ -98,7 +94,7 @@ test "a new mark moves a river up, and a repeat, a miss, a hint or a refused cas
   her.mark(pier_nose)
   her.tab.visit("/?river=1&length=medium")
   wait(500ms)
-  her.center = beginning
+  her.center = opening_place
   her.mark_points([0, 1], choice: medium)
   her.go_back_to(short_river)
   her.mark(pier_nose)
@@ -112,7 +108,8 @@ test "a new mark moves a river up, and a repeat, a miss, a hint or a refused cas
     == ["{medium_river} 2 of 24 points marked", "{short_river} You’re here 1 of 15 points marked"]
   her.tab.reload()
   wait(500ms)
-  her.click_canvas_pixel(Searcher { tab: her.tab }.canvas_pixel_of(pier_tail))
+  her.center = opening_place
+  her.click_place(pier_tail)
   moved = [
     "{short_river} You’re here 2 of 15 points marked",
     "{medium_river} 2 of 24 points marked",
