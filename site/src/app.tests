@@ -59,7 +59,7 @@ test "charting an eddy brings up its lost thing, whose clue crosses eddies off" 
   expect her.message() == "Widow’s Wheel is charted, and up bobs a rubber duck. {clue}"
   expect her.tab.texts(css(".clue")) == [clue]
   expect her.tab.name_of(css(".entry .thing")) == "a rubber duck"
-  expect her.tab.texts(css(".ruled-out b")) == ["Widow’s Wheel"]
+  expect her.crossed_off() == ["Widow’s Wheel"]
 }
 
 test "the last mark, and no earlier one, shows which eddy holds the boot" {
@@ -77,8 +77,8 @@ test "the last mark, and no earlier one, shows which eddy holds the boot" {
   her.mark(pier_nose)
   expect her.message()
     == "The map is finished. The boot is in The Slow Waltz, chasing a teacup round and round."
-  expect her.tab.texts(css(".ending p")) == ["Found in The Slow Waltz after 1 miss and 2 hints"]
-  expect her.tab.texts(css(".ruled-out b")) == ["Widow’s Wheel", "Otter’s Ladle", "The Dawdle"]
+  expect her.ending() == ["Found in The Slow Waltz after 1 miss and 2 hints"]
+  expect her.crossed_off() == ["Widow’s Wheel", "Otter’s Ladle", "The Dawdle"]
   expect her.tab.texts(css(".chapter-divide li"))[5..9] == [
     "6 where the stream leaves the north bank middle reach, on the rim of The Dawdle",
     "7 where the stream strikes the north bank lower reach, on the rim of The Dawdle",

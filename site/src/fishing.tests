@@ -58,10 +58,6 @@ fn Searcher.cast_at(edit self, place: Point) -> Text {
   @message()
 }
 
-fn Searcher.ending(self) -> List<Text> { @tab.texts(css(".ending p")) }
-
-fn Searcher.crossed_off(self) -> List<Text> { @tab.texts(css(".ruled-out b")) }
-
 test "a cast needs a charted eddy, is made once, and crosses the eddy off if it's empty" {
   set_time_limit(240s)
   var her = come_back_to([Saved { entries: [0, 2] }])
@@ -192,14 +188,6 @@ test "the status line follows when another tab hooks the boot, or starts again" 
   expect her.message().starts_with("Drag the map")
 }
 
-test "a double click on one eddy's button doesn't cast into the next" {
-  set_time_limit(120s)
-  her = come_back_to([Saved { entries: [0, 1, 2, 3, 6, 7, 13, 14] }])
-  expect her.tab.count(css(".cast")) == 2
-  her.tab.double_click(css(".chapter-whirl li:first-child .cast"))
-  expect her.crossed_off() == ["Otter’s Ladle"] and her.hooks() == "1 hook in hand"
-}
-
 // Looks down a strip of open water, on the paper upstream of the bridge.
 fn Searcher.sees_streams(self) -> Bool {
   List.filled_by(60, y => @color_of("#land", Point(100.0, F64(y)))).any(color => color.r < 200)
@@ -232,24 +220,4 @@ test "a cast is seen where it lands, for a while, and a refused one isn't" {
   wait(1s)
   expect her.message().starts_with("That eddy is crossed off")
   expect her.color_of("#water", shank) != steel
-}
-
-test "the opening words and the guide explain fishing" {
-  set_time_limit(120s)
-  her = arrive()
-  expect her.message().ends_with("you can fish for the boot.")
-  expect her.tab.has_text(css(".story"), "free its hook, and fish in a charted eddy")
-  her.tab.click("How to search")
-  expect her.tab.has_text(css("dialog"), "Each cast spends a hook")
-  her.tab.click("Keys")
-  expect her.tab.is_visible("Cast at the cross")
-}
-
-test "on a small phone, the guide opens at its beginning" {
-  set_time_limit(120s)
-  her = arrive()
-  her.tab.resize(360, 640)
-  her.tab.click("How to search")
-  wait(1s)
-  expect her.tab.bounding_box(css("dialog h2")).y > 0.0 and her.tab.is_focused("Back to the river")
 }

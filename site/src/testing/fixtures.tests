@@ -23,6 +23,10 @@ expect text_of([Saved { entries: [5, 5], hints: 1 }, Saved { title: "2-long" }])
 
 pub fn first_points(count: Int) -> List<Int> { List.filled_by(count, id => id) }
 
+pub fn one_mark_on_each(count: Int) -> List<Saved> {
+  List.filled_by(count, i => Saved { title: "{i + 1}-short", entries: [0] })
+}
+
 // The rest are for the first river.
 pub const every_point = first_points(15)
 

@@ -110,11 +110,23 @@ pub fn Searcher.hold(self, key: Str) {
   @tab.key_up(key)
 }
 
+pub fn Searcher.open_list(self) {
+  @tab.click("Another river")
+  wait(500ms)
+}
+
+// A river's line in that list.
+pub fn line_of(name: Str) -> Text { css(".line", showing: name) }
+
 pub fn Searcher.message(self) -> Text { @tab.texts(css(".message"))[0] }
 
 pub fn Searcher.tallies(self) -> List<Text> { @tab.texts(css(".chapter h2 span")) }
 
 pub fn Searcher.hooks(self) -> Text { @tab.texts(css(".hooks"))[0] }
+
+pub fn Searcher.ending(self) -> List<Text> { @tab.texts(css(".ending p")) }
+
+pub fn Searcher.crossed_off(self) -> List<Text> { @tab.texts(css(".ruled-out b")) }
 
 pub fn Searcher.notebooks(self) -> Text? { @tab.stored(:unsent, "logbooks") }
 

@@ -106,7 +106,7 @@ test "a damaged logbook doesn't take another river's marks with it" {
 test "a finished map is still finished when she comes back" {
   her = come_back_to([Saved { entries: every_point, misses: 3, hints: 1 }])
   expect her.message().starts_with("The map is finished.") and her.tab.is_disabled("Hint")
-  expect her.tab.texts(css(".ending p")) == ["Found in The Slow Waltz after 3 misses and 1 hint"]
+  expect her.ending() == ["Found in The Slow Waltz after 3 misses and 1 hint"]
 }
 
 test "a leaf that's dropped on a finished map isn't counted as a miss" {
@@ -116,7 +116,7 @@ test "a leaf that's dropped on a finished map isn't counted as a miss" {
   wait(2s)
   her.click_canvas_pixel(middle + Point(0.0, -200.0))
   expect her.message().starts_with("The water runs on there.")
-  expect her.tab.texts(css(".ending p")) == ["Found in The Slow Waltz after 3 misses and 1 hint"]
+  expect her.ending() == ["Found in The Slow Waltz after 3 misses and 1 hint"]
 }
 
 test "starting again rubs out the marks, but only if she's sure" {

@@ -1,20 +1,14 @@
 import test_tabs { BoundingBox, css, wait }
-import ../river/point { Point }
 import ../river/river { generate }
-import ../testing/fixtures { Saved, first_points }
+import ../testing/fixtures { Saved, first_points, one_mark_on_each }
 import ../testing/places { first_whirl, opening_place, pier_nose, pier_tail, running_water }
-import ../testing/searcher { Searcher, arrive, come_back_to }
+import ../testing/searcher { Searcher, arrive, come_back_to, line_of }
 
 with test_tabs
 
 const short_river = "River 1 · A short stroll"
 const medium_river = "River 1 · An afternoon"
 const medium = Choice { length: :medium }
-
-fn Searcher.open_list(self) {
-  @tab.click("Another river")
-  wait(500ms)
-}
 
 fn Searcher.lines(self) -> List<Text> { @tab.texts(css(".line")) }
 
@@ -25,8 +19,6 @@ fn Searcher.read_list(self) -> List<Text> {
   @tab.click("Stay here")
   lines
 }
-
-fn line_of(name: Str) -> Text { css(".line", showing: name) }
 
 fn Searcher.go_back_to(edit self, name: Str) {
   @open_list()
@@ -210,10 +202,6 @@ test "a redrawn river is listed by the marks that its notebook shows, and by no 
   expect her.lines() == ["River 18958 · A short stroll 1 of {total} points marked"]
 }
 
-fn one_mark_on_each(count: Int) -> List<Saved> {
-  List.filled_by(count, i => Saved { title: "{i + 1}-short", entries: [0] })
-}
-
 fn lies_within(inner: BoundingBox, outer: BoundingBox) -> Bool {
   outer.x <= inner.x
     and inner.x + inner.width <= outer.x + outer.width + 1.0
@@ -264,25 +252,4 @@ test "Tab reaches lines that weren't drawn when the dialog opened" {
   for _ in 0..40 { her.tab.press("tab") }
   her.tab.press("space")
   expect her.tab.address() == "/?river=40&length=short"
-}
-
-test "the second click of a double click on a line doesn't land on the map" {
-  set_time_limit(120s)
-  her = come_back_to(one_mark_on_each(4))
-  before = her.notebooks()
-  her.open_list()
-  box = her.tab.bounding_box(line_of("River 4"))
-  her.tab.point_at(line_of("River 4"), 10.0, 10.0)
-  for _ in 0..2 {
-    her.tab.pointer_down()
-    her.tab.pointer_up()
-    wait(250ms)
-  }
-
-  expect her.tab.address() == "/?river=4&length=short" and her.notebooks() == before
-
-  // A click there does count once the moment has passed.
-  wait(1s)
-  her.click_canvas_pixel(Point(box.x, box.y) + 10.0)
-  expect her.notebooks() != before
 }

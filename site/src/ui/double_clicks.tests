@@ -1,10 +1,9 @@
 // A double click does just what its first click does.
 import test_tabs { TestColor, css, wait }
-import ./river/point { Point }
-import ./testing/colors { is_leaf }
-import ./testing/fixtures { ready_to_cast }
-import ./testing/places { first_whirl }
-import ./testing/searcher { Hand, Searcher, arrive, middle }
+import ../testing/colors { is_leaf }
+import ../testing/fixtures { Saved, one_mark_on_each, ready_to_cast }
+import ../testing/places { first_whirl }
+import ../testing/searcher { Hand, Searcher, arrive, come_back_to, line_of, middle }
 
 with test_tabs
 
@@ -106,6 +105,27 @@ test "so does a double click outside a dialog, whatever lies there" {
     twins.expect_alike_after(pixel)
     expect twins.once.tab.count(css("dialog[open]")) == 0
   }
+}
+
+test "the second click of a double click on a line doesn't land on the map" {
+  set_time_limit(120s)
+  her = come_back_to(one_mark_on_each(4))
+  before = her.notebooks()
+  her.open_list()
+  box = her.tab.bounding_box(line_of("River 4"))
+  her.tab.point_at(line_of("River 4"), 10.0, 10.0)
+  for _ in 0..2 {
+    her.tab.pointer_down()
+    her.tab.pointer_up()
+    wait(250ms)
+  }
+
+  expect her.tab.address() == "/?river=4&length=short" and her.notebooks() == before
+
+  // A click there does count once the moment has passed.
+  wait(1s)
+  her.click_canvas_pixel(Point(box.x, box.y) + 10.0)
+  expect her.notebooks() != before
 }
 
 test "once a dialog has closed, a click elsewhere or later counts, and so does a drag at once" {
@@ -242,6 +262,14 @@ test "keys, drags and buttons all count, however quickly they follow a click or 
   her.double_click_window_pixel(her.window_pixel_of("Zoom in"))
   wait(3s)
   expect her.tab.is_disabled("Zoom in")
+}
+
+test "a double click on one eddy's button doesn't cast into the next" {
+  set_time_limit(120s)
+  her = come_back_to([Saved { entries: [0, 1, 2, 3, 6, 7, 13, 14] }])
+  expect her.tab.count(css(".cast")) == 2
+  her.tab.double_click(css(".chapter-whirl li:first-child .cast"))
+  expect her.crossed_off() == ["Otter’s Ladle"] and her.hooks() == "1 hook in hand"
 }
 
 // The notice is drawn outside the page's own markup.
