@@ -1,10 +1,11 @@
 import test_tabs { css, wait }
 import ./river/point { Point }
 import ./river/river { Choice, generate }
+import ./testing/fixtures { Saved, every_point }
 import ./testing/places {
   first_divide, first_whirl, ladle_whirl, last_whirl, pier_nose, running_water,
 }
-import ./testing/searcher { arrive, middle }
+import ./testing/searcher { arrive, come_back_to, middle }
 
 with test_tabs
 
@@ -32,6 +33,17 @@ test "running water and dry land get no entry" {
   her.click_place(Point(520.0, -400.0))
   expect her.message().starts_with("That’s dry land.")
   expect her.tallies() == ["0 of 4", "0 of 11"]
+}
+
+test "a miss is only called close while the point that it's near is unmarked" {
+  set_time_limit(120s)
+  her = arrive()
+  (whirl, beside_it) = (Point(522.0, 498.0), Point(562.0, 498.0))
+  her.click_window_pixel_and_wait(beside_it)
+  expect her.message() == "Close, but the water still moves there. Watch the leaf."
+  for pixel in [whirl, beside_it] { her.click_window_pixel_and_wait(pixel) }
+  expect her.message() == "The water runs on there. Watch where it takes the leaf."
+  expect her.misses() == 2
 }
 
 test "an entry takes the glass back to its point" {
@@ -98,6 +110,24 @@ test "the last mark, and no earlier one, shows which eddy holds the boot" {
   her.click_canvas_pixel(middle)
   wait(3s)
   expect her.color_of("#land", her.center).g < 120
+}
+
+test "the mark that finishes the map says only that, though it also frees a hook" {
+  set_time_limit(120s)
+  her = come_back_to([Saved { entries: every_point.filter(id => id != 2) }])
+  expect her.hooks() == "2 hooks in hand"
+  her.click_window_pixel_and_wait(Point(343.0, 502.0))
+  expect her.hooks() == "3 hooks in hand"
+  expect her.message()
+    == "The map is finished. The boot is in The Slow Waltz, chasing a teacup round and round."
+}
+
+test "a thing that has no clue has an excuse in its place, which isn't quoted" {
+  set_time_limit(120s)
+  her = come_back_to([Saved { entries: every_point }])
+  expect her.tab.texts(css(".chapter-whirl li:last-child b")) == ["The Slow Waltz"]
+  expect her.tab.texts(css(".chapter-whirl li:last-child .clue"))
+    == ["Its leaves are hard to read."]
 }
 
 test "the page fits a phone, and its buttons don't overlap" {

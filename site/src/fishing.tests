@@ -79,6 +79,19 @@ test "a cast needs a charted eddy, is made once, and crosses the eddy off if it'
   expect him.tab.texts(css(".notebook")) == her.tab.texts(css(".notebook"))
 }
 
+test "an empty cast with C leaves the view where it is" {
+  set_time_limit(120s)
+  her = come_back_to([ready_to_cast])
+  her.click_window_pixel_and_wait(Point(826.0, 712.0))
+  for key in ["right", "c"] { her.tab.press(key) }
+  expect her.message() == "The hook comes up empty. The boot isn’t in Otter’s Ladle."
+  wait(2s)
+
+  // The whirl is 24 pixels left of the cross. If it were under it, this would be out of reach.
+  her.click_window_pixel(Point(415.0, 400.0))
+  expect her.message() == "That one is already in your notebook."
+}
+
 test "with another hook, a cast from the notebook raises the boot" {
   set_time_limit(240s)
   var her = come_back_to([after_empty_cast])

@@ -74,6 +74,12 @@ pub fn Searcher.double_click_window_pixel(self, pixel: Point, hand: Hand = :mous
   @click_window_pixel(pixel, hand: hand)
 }
 
+// Clicks, and waits until the view has settled and another click is no double one.
+pub fn Searcher.click_window_pixel_and_wait(self, pixel: Point) {
+  @click_window_pixel(pixel)
+  wait(2s)
+}
+
 // The middle of an element.
 pub fn Searcher.window_pixel_of(self, target: Str) -> Point {
   box = @tab.bounding_box(target)

@@ -42,6 +42,18 @@ test "an address that names no river opens the last one" {
   }
 }
 
+test "an address with a number and no known length opens a short river, whatever was open last" {
+  set_time_limit(120s)
+  her = arrive(address: "/?river=7&length=medium")
+  for (path, name) in [
+    ("/?river=8", "River 8 · A short stroll"),
+    ("/?river=9&length=huge", "River 9 · A short stroll"),
+  ] {
+    her.tab.visit(path)
+    expect her.tab.texts(css(".notebook footer span")) == [name]
+  }
+}
+
 // A key that's pressed while a river is being made comes before the next frame. A test can only
 // hold that frame back by hiding the tab.
 test "a hint goes with its river, and doesn't wait for the next frame" {

@@ -27,6 +27,15 @@ test "keys zoom as far as the buttons do" {
   expect her.tab.is_enabled("Zoom in") and her.tab.is_disabled("Zoom out")
 }
 
+test "= zooms in as + does" {
+  set_time_limit(120s)
+  her = arrive()
+  expect her.tab.is_enabled("Zoom in")
+  for _ in 0..3 { her.tab.press("=") }
+  wait(2s)
+  expect her.tab.is_disabled("Zoom in")
+}
+
 test "keys leave the map alone while the guide is open" {
   her = arrive()
   her.tab.click("How to search")

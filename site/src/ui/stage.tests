@@ -5,6 +5,8 @@ import ../testing/searcher { Hand, arrive, middle }
 
 with test_tabs
 
+const dry_land = "That’s dry land. Still points lie in the water, or right at its edge."
+
 test "the map can be dragged, and shown whole" {
   var her = arrive()
   expect her.color_of("#land", Point(100.0, -20.0)) == bare_water
@@ -95,6 +97,26 @@ test "a click on the bridge's deck costs nothing, and its pier can still be mark
 
   for pixel in [Point(197.0, 464.0), Point(343.0, 502.0)] { her.click_window_pixel(pixel) }
   expect her.tallies() == ["0 of 4", "2 of 11"] and her.hooks() == "1 hook in hand"
+}
+
+test "the deck is the bridge over a bank too, and the road beyond it is dry land" {
+  set_time_limit(120s)
+  her = arrive()
+  her.click_window_pixel_and_wait(Point(278.0, 180.0))
+  expect her.message() == "That’s the bridge. No still point lies under it."
+  her.click_window_pixel_and_wait(Point(278.0, 130.0))
+  her.tab.press("m")
+  expect her.message() == dry_land and her.misses() == 0
+}
+
+test "a click on the status line, where it lies over the paper, only sends the glass there" {
+  set_time_limit(120s)
+  her = arrive()
+  opening_words = her.message()
+  her.click_window_pixel_and_wait(Point(460.0, 45.0))
+  expect her.notebooks() is none and her.message() == opening_words
+  her.tab.press("m")
+  expect her.message() == dry_land
 }
 
 test "a tap on the status line, where it lies over the glass, is no mark and no miss" {
