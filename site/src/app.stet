@@ -6,7 +6,7 @@ import ./ui/double_clicks
 import ./ui/game
 import ./ui/keys
 import ./ui/notebook { Notebook }
-import ./ui/recovery
+import ./ui/saves
 import ./ui/stage { Stage }
 
 // Marks are never rubbed out unless she has said that she's sure.
@@ -14,10 +14,10 @@ claim before game.start_again() { dialog.confirm returned true }
 
 // Nothing is saved over what a crash took, until that has come back. The sound's switch and the
 // last river that was open are kept apart from her searches, and needn't wait.
-claim before game.mark(_) { recovery.is_over returned true }
-claim before game.cast(_) { recovery.is_over returned true }
-claim before game.ask_for_hint(_) { recovery.is_over returned true }
-claim before game.start_again() { recovery.is_over returned true }
+claim before game.mark(_) { saves.are_restored returned true }
+claim before game.cast(_) { saves.are_restored returned true }
+claim before game.ask_for_hint(_) { saves.are_restored returned true }
+claim before game.start_again() { saves.are_restored returned true }
 
 claim never uses Storage.set except [
   game.mark,

@@ -1,34 +1,21 @@
 // The search that's under way.
-import storage
 import ../river/point { Point }
-import ../river/river as rivers { Choice }
+import ../river/river as rivers
 import ../search/fishing { Haul, Splash, splash_lifetime }
 import ../search/foam { Speck, leaf_lifetime, leaf_tail_size, speck_at }
 import ../search/hint as hints { Hint }
 import ../search/logbook as logbooks { Logbook, Outcome }
 import ../search/mystery as mysteries { Mystery }
-import ../search/searches
-import ../search/shelf as shelves { read_shelf, title_of }
+import ../search/shelf { title_of }
 import ./address
-import ./recovery
+import ./saves
 import ./words
 
 pub live river = rivers.generate(address.choice)
 pub live mystery = Mystery(@river)
 
-// Earlier versions of the page saved in `:local`, so that's what she has until her next mark.
-var earlier_shelf = read_shelf(Storage.get(:local, "logbooks") else "") else Map<Text, Logbook>()
-
-// Each river has its own logbook, which every tab shares. Only this area outlasts a crash.
-live shelf = storage.slot("logbooks", @earlier_shelf, from_text: read_shelf, area: :unsent)
-
-// The order of her rivers is saved by itself, where an earlier version of the page can't drop it.
-live recent = storage.slot("recent-rivers", List<Choice>(), area: :unsent)
-pub live recent_rivers = @recent.value
-pub live logbooks = @shelf.value
-
 live title = title_of(address.choice, @river.is_redrawn)
-pub live logbook: Logbook = @shelf.value.get(@title) else Logbook()
+pub live logbook: Logbook = saves.shelf.get(@title) else Logbook()
 pub live is_finished = @logbook.has_finished(@river)
 pub live hooks_held = @logbook.hooks_held(@river)
 pub live caught = fishing.catch_in(@mystery, @logbook)
@@ -88,21 +75,20 @@ fn tell_how_it_stands() {
 
 // Every move that may save something asks this first. She's told if it's too soon.
 pub fn admit_move() -> Bool {
-  if recovery.is_over() { return true }
+  if saves.are_restored() { return true }
   @message = words.too_soon
   false
 }
 
 pub fn start_again() {
-  book = @title
-  @shelf.change(it => it[book] = Logbook())
+  saves.change_logbook(@title, it => it = Logbook())
   begin()
 }
 
 pub fn mark(place: Point) -> Outcome {
-  (book, open_river) = (@title, @river)
-  outcome = @shelf.change(it => it.get_or_insert(book, Logbook()).mark(open_river, place))
-  if outcome is :found(_) { put_first(open_river.choice) }
+  open_river = @river
+  outcome = saves.change_logbook(@title, it => it.mark(open_river, place))
+  if outcome is :found(_) { saves.put_first(open_river.choice) }
   @message = words.about_mark(@river, @mystery, @logbook, outcome, place)
 
   // A miss drops a leaf, which shows where that water goes.
@@ -115,22 +101,15 @@ pub fn mark(place: Point) -> Outcome {
 
 // The cast is judged against the newest saved logbook, so another tab can't spend the same hook.
 pub fn cast(place: Point) -> Haul {
-  (book, open_river, open_mystery) = (@title, @river, @mystery)
-  haul = @shelf.change(it => {
-    fishing.cast(edit it.get_or_insert(book, Logbook()), open_river, open_mystery, place)
-  })
-
+  (open_river, open_mystery) = (@river, @mystery)
+  haul = saves.change_logbook(@title, it => fishing.cast(edit it, open_river, open_mystery, place))
   @message = words.about_cast(@mystery, haul)
   if haul is not :refused(_) {
     @splash = Splash { at: place }
-    put_first(open_river.choice)
+    saves.put_first(open_river.choice)
   }
 
   haul
-}
-
-fn put_first(choice: Choice) {
-  @recent.change(it => searches.note_addition(edit it, choice))
 }
 
 pub fn can_cast_into(eddy: Int) -> Bool {
@@ -144,11 +123,7 @@ pub fn ask_for_hint(near: Point) {
     none => hints.nearest_to(near, @river, @logbook) else return
   }
 
-  book = @title
-  if @hint != next {
-    @shelf.change(it => it.get_or_insert(book, Logbook()).record_hint())
-  }
-
+  if @hint != next { saves.change_logbook(@title, it => it.record_hint()) }
   @last_hint = next
   @message = words.about_hint(@river, next.id)
 }

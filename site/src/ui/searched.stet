@@ -5,17 +5,18 @@ import ../search/mystery { Mystery }
 import ../search/searches
 import ../search/standing { Outline, Standing }
 import ./game
+import ./saves
 
 // A river's outline is made when its line is first drawn.
 var outlines = Map<Choice, Outline>()
 var last_busy_frame = 0.0
 
-live saved = searches.list(game.logbooks, game.recent_rivers)
-pub live rivers = searches.without_blanks(@saved, game.logbooks, @outlines)
+live saved = searches.list(saves.shelf, saves.recent)
+pub live rivers = searches.without_blanks(@saved, saves.shelf, @outlines)
 
 // This is none until the river's outline has been made.
 pub fn standing_on(choice: Choice) -> Standing? {
-  searches.standing_on(game.logbooks, choice, try @outlines.get(choice))
+  searches.standing_on(saves.shelf, choice, try @outlines.get(choice))
 }
 
 pub fn look_up(choice: Choice) {
