@@ -4,6 +4,7 @@ import ./ui/address
 import ./ui/chimes
 import ./ui/double_clicks
 import ./ui/game
+import ./ui/hint_ring
 import ./ui/keys
 import ./ui/notebook { Notebook }
 import ./ui/saves
@@ -16,13 +17,13 @@ claim before game.start_again() { dialog.confirm returned true }
 // last river that was open are kept apart from her searches, and needn't wait.
 claim before game.mark(_) { saves.are_restored returned true }
 claim before game.cast(_) { saves.are_restored returned true }
-claim before game.ask_for_hint(_) { saves.are_restored returned true }
+claim before hint_ring.ask(_) { saves.are_restored returned true }
 claim before game.start_again() { saves.are_restored returned true }
 
 claim never uses Storage.set except [
   game.mark,
   game.cast,
-  game.ask_for_hint,
+  hint_ring.ask,
   game.start_again,
   chimes.toggle,
   address.remember,

@@ -4,7 +4,7 @@ import ./river/point { Point }
 import ./river/river { Choice }
 import ./testing/colors { steel }
 import ./testing/fixtures {
-  Saved, after_catch, after_empty_cast, empty_cast, every_point, ready_to_cast,
+  Saved, after_catch, after_empty_cast, catch_figures, empty_cast, every_point, ready_to_cast,
 }
 import ./testing/places {
   first_whirl, ladle_whirl, last_whirl, opening_place, pier_nose, pier_tail, running_water,
@@ -47,9 +47,6 @@ test "a pier's last point frees its hook, once" {
   her.tab.reload()
   expect her.hooks() == "1 hook in hand"
 }
-
-const catch_figures =
-  "Hooked in The Slow Waltz with 8 of 15 points marked, after 1 empty cast, 0 misses and 0 hints"
 
 // Returns what the status line then says.
 fn Searcher.cast_at(edit self, place: Point) -> Text {
@@ -190,17 +187,6 @@ test "two tabs can't spend one hook, even if one hasn't yet heard of the other's
   expect her.crossed_off() == ["Otter’s Ladle"]
 }
 
-test "the status line follows when another tab hooks the boot, or starts again" {
-  set_time_limit(120s)
-  her = arrive()
-  her.keep([after_catch])
-  wait(500ms)
-  expect her.message().starts_with("You’ve hooked the boot") and her.ending() == [catch_figures]
-  her.keep([Saved {}])
-  wait(500ms)
-  expect her.message().starts_with("Drag the map")
-}
-
 // Looks down a strip of open water, on the paper upstream of the bridge.
 fn Searcher.sees_streams(self) -> Bool {
   List.filled_by(60, y => @color_of("#land", Point(100.0, F64(y)))).any(color => color.r < 200)
@@ -215,22 +201,4 @@ test "the streams are inked at the last mark, and not when the boot is hooked" {
   her.keep([after_catch.and_marks([4, 5, 8, 9, 10, 11, 12])])
   wait(5s)
   expect her.sees_streams()
-}
-
-test "a cast is seen where it lands, for a while, and a refused one isn't" {
-  set_time_limit(120s)
-  var her = come_back_to([ready_to_cast])
-  shank = ladle_whirl + Point(6.0, 0.0)
-  her.tab.click("Cast here")
-
-  // The glass has gone to the eddy.
-  wait(1500ms)
-  her.center = ladle_whirl
-  expect her.color_of("#water", shank) == steel
-  wait(2s)
-  expect her.color_of("#water", shank) != steel
-  her.tab.press("c")
-  wait(1s)
-  expect her.message().starts_with("That eddy is crossed off")
-  expect her.color_of("#water", shank) != steel
 }

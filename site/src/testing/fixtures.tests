@@ -43,6 +43,10 @@ pub const after_catch = Saved {
   casts: [empty_cast, SavedCast { eddy: 3, marked: 8 }],
 }
 
+// What the notebook then says.
+pub const catch_figures =
+  "Hooked in The Slow Waltz with 8 of 15 points marked, after 1 empty cast, 0 misses and 0 hints"
+
 pub fn Saved.and_marks(self, ids: [Int]) -> Saved {
   Saved { ..self, entries: (@entries else []) + ids }
 }

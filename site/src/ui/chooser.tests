@@ -53,24 +53,3 @@ test "an address with a number and no known length opens a short river, whatever
     expect her.tab.texts(css(".notebook footer span")) == [name]
   }
 }
-
-// A key that's pressed while a river is being made comes before the next frame. A test can only
-// hold that frame back by hiding the tab.
-test "a hint goes with its river, and doesn't wait for the next frame" {
-  set_time_limit(120s)
-  her = arrive()
-  her.tab.click("Another river")
-  her.tab.click("A whole day out: 11 eddies")
-  her.tab.type("River number", "1")
-  her.tab.click("Set out")
-  her.tab.click(css(".reaches button", showing: "lower reach"))
-  wait(2s)
-  her.tab.click("Hint")
-  expect her.message().ends_with("where the stream leaves a boulder.")
-  her.tab.hide()
-  her.tab.back()
-  expect her.message().starts_with("Drag the map")
-  her.tab.show()
-  her.tab.click("Hint")
-  expect her.message() == "There’s a dividing point inside the ring, in open water."
-}

@@ -18,7 +18,9 @@ import ../search/flotsam { Flotsam }
 import ../search/foam { Foam }
 import ../search/inking { Inking }
 import ../search/labels { place_flag }
+import ./animations
 import ./game
+import ./hint_ring
 import ./viewpoint
 
 // The flag's place is looked for again when she zooms, but not when she pans.
@@ -55,8 +57,7 @@ fn run_river(land: Pen, water: Pen) {
     viewpoint.advance(seconds)
     foam.advance(game.river.current, viewpoint.camera, seconds)
     flotsam.advance(game.river.current, seconds)
-    game.drift_leaves(seconds)
-    game.spread_splash(seconds)
+    animations.advance(seconds)
     if inking.advance(game.logbook, seconds) or painted != viewpoint.camera {
       paint_land(land, scenery, survey, inking)
       painted = viewpoint.camera
@@ -87,7 +88,7 @@ fn paint_water(pen: Pen, foam: Foam, flotsam: Flotsam, inking: Inking) {
   begin_picture(pen, camera)
   glass.within(pen, camera, () => {
     glass.paint_foam(pen, foam, camera)
-    for leaf in game.leaves { aids.paint_leaf(pen, leaf) }
+    for leaf in animations.leaves { aids.paint_leaf(pen, leaf) }
   })
 
   finds.paint_things(pen, game.river, game.mystery, flotsam, inking, camera)
@@ -95,12 +96,12 @@ fn paint_water(pen: Pen, foam: Foam, flotsam: Flotsam, inking: Inking) {
   glass.paint_rim(pen, camera)
   hooks.paint_snagged(pen, game.river, game.logbook, camera)
   finds.paint_names(pen, game.river, game.mystery, inking, camera)
-  if game.hint is some(hint) { aids.paint_hint(pen, hint, game.river) }
+  if hint_ring.shown is some(hint) { aids.paint_hint(pen, hint, game.river) }
 
   // On a small screen, pins may hem the boot's eddy in. The pole then passes behind one.
   is_flying = inking.of_boot(game.river, game.mystery) > 0.0
   if is_flying { finds.paint_pole(pen, @flag) }
   paint_marks(pen, game.river, game.logbook, inking, camera)
-  if game.splash is some(splash) { hooks.paint_cast(pen, splash, camera) }
+  if animations.splash is some(splash) { hooks.paint_cast(pen, splash, camera) }
   if is_flying { finds.paint_cloth(pen, @flag, game.mystery) }
 }

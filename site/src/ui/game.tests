@@ -6,17 +6,6 @@ import ../testing/searcher { arrive, come_back_to, middle }
 
 with test_tabs
 
-test "the status line follows when another tab finishes the map, or starts it again" {
-  set_time_limit(120s)
-  her = arrive()
-  her.keep([Saved { entries: every_point }])
-  wait(500ms)
-  expect her.message().starts_with("The map is finished.")
-  her.keep([Saved {}])
-  wait(500ms)
-  expect her.message().starts_with("Drag the map")
-}
-
 test "a finished map is still finished when she comes back" {
   her = come_back_to([Saved { entries: every_point, misses: 3, hints: 1 }])
   expect her.message().starts_with("The map is finished.") and her.tab.is_disabled("Hint")

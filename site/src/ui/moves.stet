@@ -1,10 +1,22 @@
-// What the searcher does, where that changes both her search and her view.
+// What the searcher does, and all that follows from it in her search, the status line and the view.
 import widgets/dialog
 import ../river/point { Point }
 import ../search/logbook { Logbook, Outcome }
+import ./animations
 import ./chimes { Chime }
 import ./game
+import ./hint_ring
+import ./saves
+import ./status
 import ./viewpoint
+import ./words
+
+// Every move that may save something asks this first. She's told if it's too soon.
+fn admit_move() -> Bool {
+  if saves.are_restored() { return true }
+  status.say(words.too_soon)
+  false
+}
 
 // Only water that can be seen can be marked. A tap on the paper brings the glass there.
 pub fn tap(place: Point) {
@@ -12,9 +24,11 @@ pub fn tap(place: Point) {
 }
 
 fn mark(place: Point) {
-  if not game.admit_move() { return }
+  if not admit_move() { return }
   before = game.logbook
   outcome = game.mark(place)
+  status.say(words.about_mark(game.river, game.mystery, game.logbook, outcome, place))
+  if outcome == :running_water { animations.drop_leaf(place) }
   chime = chime_for(outcome, before, game.logbook) else return
   if chime == :boot { visit_boot() }
   chimes.play(chime)
@@ -29,8 +43,11 @@ fn chime_for(outcome: Outcome, before: Logbook, after: Logbook) -> Chime? {
 }
 
 pub fn cast(place: Point) {
-  if not game.admit_move() { return }
-  match game.cast(place) {
+  if not admit_move() { return }
+  haul = game.cast(place)
+  status.say(words.about_cast(game.mystery, haul))
+  if haul is not :refused(_) { animations.make_splash(place) }
+  match haul {
     :refused(_) => {}
     :empty(_) => chimes.play(:splash)
     :boot => {
@@ -48,15 +65,16 @@ pub fn cast_into(eddy: Int) {
 }
 
 pub fn ask_for_hint() {
-  if not game.admit_move() { return }
-  game.ask_for_hint(viewpoint.camera.center)
-  if game.hint is some(hint) { viewpoint.look_at(hint.center(game.river)) }
+  if not admit_move() { return }
+  hint = hint_ring.ask(viewpoint.camera.center) else return
+  status.say(words.about_hint(game.river, hint.id))
+  if hint_ring.shown is some(ring) { viewpoint.look_at(ring.center(game.river)) }
 }
 
 pub action start_again() {
   skip if running
 
-  if not game.admit_move() { return }
+  if not admit_move() { return }
   is_sure = await dialog.confirm(
     "Start this river again?",
     detail: "Its marks, borders and casts will be rubbed out.",
@@ -65,6 +83,9 @@ pub action start_again() {
   )
   if not is_sure { return }
   game.start_again()
+  animations.clear()
+  hint_ring.clear()
+  status.tell_how_it_stands()
   viewpoint.begin()
 }
 

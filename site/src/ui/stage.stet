@@ -5,8 +5,8 @@ import extra/gestures
 import ../river/point { Point }
 import ./double_clicks
 import ./frames
-import ./game
 import ./moves
+import ./status
 import ./toolbar { Toolbar }
 import ./viewpoint
 
@@ -42,7 +42,7 @@ pub view Stage() {
       on.wheel.prevent={viewpoint.drag(gestures.wheel(event, always_zooms: true))}
       on.keydown.enter={if not event.repeat { moves.tap(viewpoint.aim) }}
     ></canvas>
-    <p class="message" role="status">{game.message}</p>
+    <p class="message" role="status">{status.message}</p>
     <Toolbar/>
   </section>
 }
