@@ -30,15 +30,9 @@ claim never uses Storage.set except [
 ]
 
 view Page() {
-  <main
-    class="light"
-    on.mount={double_clicks.intercept()}
-    on.pointerdown={double_clicks.press(event)}
-    on.pointerup={double_clicks.forget_if_elsewhere(event)}
-    on.keydown={keys.press(event)}
-  >
+  <double_clicks.Main class="light" on.keydown={keys.press(event)}>
     <Stage/>
     <Notebook/>
     <dialog.ConfirmDialog/>
-  </main>
+  </double_clicks.Main>
 }

@@ -272,6 +272,19 @@ test "a double click on one eddy's button doesn't cast into the next" {
   expect her.crossed_off() == ["Otter’s Ladle"] and her.hooks() == "1 hook in hand"
 }
 
+// A button that kept its press from `main` would be taken for the last double click's second.
+test "each kind of button works after a double click" {
+  set_time_limit(120s)
+  her = come_back_to([ready_to_cast])
+  for button in ["Zoom in", "Cast here", "How to search"] {
+    her.double_click_window_pixel(Point(600.0, 300.0))
+    wait(1s)
+    before = her.sight()
+    her.click_window_pixel_and_wait(her.window_pixel_of(button))
+    expect her.sight() != before
+  }
+}
+
 // The notice is drawn outside the page's own markup.
 test "a notice can be dismissed after a double click" {
   set_time_limit(120s)

@@ -16,14 +16,12 @@ pub view Stage() {
 
   fn move(event: PointerEvent) {
     if @pointers.move(event) is some(motion) { viewpoint.drag(motion) }
-    @is_over_glass = viewpoint.camera.shows(place_of(event)) and not is_on_status_line(event)
+    @is_over_glass = surface_under(event) == :glass
   }
 
   fn lift(event: PointerEvent) {
     if not @pointers.lift(event) or not double_clicks.admit_tap(event) { return }
-    place = place_of(event)
-    is_hidden_water = viewpoint.camera.shows(place) and is_on_status_line(event)
-    if not is_hidden_water { moves.tap(place) }
+    if surface_under(event) != :hidden_glass { moves.tap(place_of(event)) }
   }
 
   <section class="stage" aria-label="Map">
@@ -45,6 +43,14 @@ pub view Stage() {
     <p class="message" role="status">{status.message}</p>
     <Toolbar/>
   </section>
+}
+
+// The status line hides the glass's water. The paper under it is still paper.
+type Surface = glass | hidden_glass | paper
+
+fn surface_under(event: PointerEvent) -> Surface {
+  if not viewpoint.camera.shows(place_of(event)) { return :paper }
+  if is_on_status_line(event) { :hidden_glass } else { :glass }
 }
 
 // The pointer passes through the status line, so that a drag or a pinch can begin on it.
