@@ -95,7 +95,7 @@ pub fn paint_pole(pen: Pen, flag: Flag) {
 }
 
 pub fn paint_cloth(pen: Pen, flag: Flag, mystery: Mystery) {
-  name = mystery.haunts[mystery.hiding_place].name
+  name = mystery.boots_haunt().name
   cloth = rectangle(-half_cloth.x, -half_cloth.y, half_cloth.x, half_cloth.y)
   enlarged(pen, flag.center, flag.size, () => {
     fill(pen, cloth, red_ink)

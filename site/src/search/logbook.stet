@@ -130,13 +130,18 @@ pub fn Logbook.record_hint(edit self) {
 pub fn Logbook.record_cast(edit self, river: River, eddy: Int) {
   proved require @hooks_held(river) > 0
 
-  marked = @entries.count(id => 0 <= id < river.points.size)
+  marked = @count_marked(river.points.size)
   @casts.push(Cast { eddy, marked, misses: @misses, hints: @hints })
 }
 
 pub fn Logbook.has_cast_into(self, eddy: Int) -> Bool { @casts.any(it => it.eddy == eddy) }
 
 pub fn Logbook.has(self, id: Int) -> Bool { @entries.has(id) }
+
+// Of a river that has this many points. A saved id that it doesn't have is left out.
+pub fn Logbook.count_marked(self, point_count: Size) -> Int {
+  @entries.count(id => 0 <= id < point_count)
+}
 
 // In the order that they were marked. A saved id that the river doesn't have is left out.
 pub fn Logbook.entries_of(self, river: River, kind: Kind) -> List<Int> {
@@ -212,7 +217,13 @@ pub fn Logbook.has_finished(self, river: River) -> Bool {
   claim result == every id in 0..river.points.size { @entries.has(id) }
   claim if @entries.is_empty() { not result }
 
-  for id in 0..river.points.size {
+  @has_marked_all(river.points.size)
+}
+
+pub fn Logbook.has_marked_all(self, point_count: Size) -> Bool {
+  claim result == every id in 0..point_count { @entries.has(id) }
+
+  for id in 0..point_count {
     if not @has(id) { return false }
   }
 

@@ -66,6 +66,8 @@ fn weakest_clue(candidates: [Trait], truth: [Trait], profiles: [List<Trait>]) ->
   candidates.filter(it => not truth.has(it)).min_by(it => profiles.count(other => other.has(it)))
 }
 
+pub fn Mystery.boots_haunt(self) -> read Haunt { @haunts[@hiding_place] }
+
 pub fn Mystery.came_up_empty(self, index: Int, logbook: Logbook) -> Bool {
   index != @hiding_place and logbook.has_cast_into(index)
 }

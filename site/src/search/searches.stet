@@ -15,26 +15,26 @@ pub fn note_addition(edit recent: List<Choice>, choice: Choice) {
 // This goes by what's saved alone, since making every river would take too long.
 pub fn list(shelf: Map<Text, Logbook>, recent: [Choice]) -> List<Choice> {
   claim has_no_repeat(result) and is_in_order(result, recent)
-  claim every choice: Choice { result.has(choice) == has_entry(shelf, choice) }
+  claim every choice: Choice { result.has(choice) == seems_to_have_entry(shelf, choice) }
 
   var searched = Set<Choice>()
   for title, _ in shelf {
     invariant every it: Choice {
-      if searched.has(it) { has_entry(shelf, it) }
+      if searched.has(it) { seems_to_have_entry(shelf, it) }
     }
 
     invariant every seen, _ in shelf {
-      if not _rest.has(seen) and choice_in(seen) is some(it) and has_entry(shelf, it) {
+      if not _rest.has(seen) and choice_in(seen) is some(it) and seems_to_have_entry(shelf, it) {
         searched.has(it)
       }
     }
 
     choice = choice_in(title) else continue
-    if has_entry(shelf, choice) { searched.add(choice) }
+    if seems_to_have_entry(shelf, choice) { searched.add(choice) }
   }
 
   prove every it: Choice {
-    if has_entry(shelf, it) { searched.has(it) }
+    if seems_to_have_entry(shelf, it) { searched.has(it) }
   } by {
     shelves.title_names_its_river(it, shelf.has(title_of(it, true)))
   }
@@ -64,9 +64,11 @@ spec fn may_come_before(a: Choice, b: Choice, recent: [Choice]) -> Bool {
   }
 }
 
-fn has_entry(shelf: Map<Text, Logbook>, choice: Choice) -> Bool {
-  is_redrawn = shelf.has(title_of(choice, true))
-  logbook = shelf.get(title_of(choice, is_redrawn)) else return false
+// This is a guess, since only making a river shows whether it was redrawn, and which points it has.
+// It's taken to be redrawn if she has a logbook with that title. `without_blanks` mends the guess.
+fn seems_to_have_entry(shelf: Map<Text, Logbook>, choice: Choice) -> Bool {
+  seems_redrawn = shelf.has(title_of(choice, true))
+  logbook = shelf.get(title_of(choice, seems_redrawn)) else return false
   not logbook.entries.is_empty()
 }
 

@@ -17,17 +17,16 @@ pub fn Outline.new(river: River, mystery: Mystery) -> Outline {
     is_redrawn: river.is_redrawn,
     point_count: river.points.size,
     hiding_place: mystery.hiding_place,
-    hiding_name: mystery.haunts[mystery.hiding_place].name,
+    hiding_name: mystery.boots_haunt().name,
   }
 }
 
 // This is none while the notebook has no entry.
 pub fn Outline.standing(self, logbook: Logbook) -> Standing? {
-  marked = logbook.entries.count(id => 0 <= id < @point_count)
+  marked = logbook.count_marked(@point_count)
   if marked == 0 { return none }
   is_hooked = logbook.has_cast_into(@hiding_place)
-  is_finished = List.filled_by(@point_count, id => id).all(id => logbook.has(id))
-  if is_finished { return :finished(@hiding_name, is_hooked) }
+  if logbook.has_marked_all(@point_count) { return :finished(@hiding_name, is_hooked) }
   if is_hooked {
     :hooked(@hiding_name, marked, @point_count)
   } else {

@@ -72,7 +72,7 @@ view Reaches() {
 }
 
 view Ending() {
-  live name = game.mystery.haunts[game.mystery.hiding_place].name
+  live name = game.mystery.boots_haunt().name
 
   <div class="ending">
     <Picture thing={:boot}/>

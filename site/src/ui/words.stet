@@ -81,7 +81,7 @@ table about_refusal(reason: Refusal) -> Str {
 }
 
 pub fn hooked(mystery: Mystery) -> Text {
-  "You’ve hooked the boot, in {mystery.haunts[mystery.hiding_place].name}! The rest of the map is still there to chart."
+  "You’ve hooked the boot, in {mystery.boots_haunt().name}! The rest of the map is still there to chart."
 }
 
 pub fn figures_at_catch(river: River, caught: Catch) -> Text {
@@ -120,7 +120,7 @@ pub fn about_hint(river: River, id: Int) -> Text {
 }
 
 pub fn ending(mystery: Mystery) -> Text {
-  haunt = mystery.haunts[mystery.hiding_place]
+  haunt = mystery.boots_haunt()
   "The map is finished. The boot is in {haunt.name}, chasing {haunt.thing.label} round and round."
 }
 
