@@ -5,15 +5,15 @@ import ./logbook { Logbook }
 import ./mystery { Mystery }
 
 // As much of a river as it takes to read its logbook. A whole river is slow to make, and large.
-pub data Outline { is_redrawn: Bool, point_count: Size, hiding_place: Int, hiding_name: Text }
+pub data RiverSummary { is_redrawn: Bool, point_count: Size, hiding_place: Int, hiding_name: Text }
 
 pub type Standing =
   | searching(marked: Int, total: Int)
   | hooked(eddy: Text, marked: Int, total: Int)
   | finished(eddy: Text, is_hooked: Bool)
 
-pub fn Outline.new(river: River, mystery: Mystery) -> Outline {
-  Outline {
+pub fn RiverSummary.new(river: River, mystery: Mystery) -> RiverSummary {
+  RiverSummary {
     is_redrawn: river.is_redrawn,
     point_count: river.points.size,
     hiding_place: mystery.hiding_place,
@@ -22,7 +22,7 @@ pub fn Outline.new(river: River, mystery: Mystery) -> Outline {
 }
 
 // This is none while the notebook has no entry.
-pub fn Outline.standing(self, logbook: Logbook) -> Standing? {
+pub fn RiverSummary.standing(self, logbook: Logbook) -> Standing? {
   marked = logbook.count_marked(@point_count)
   if marked == 0 { return none }
   is_hooked = logbook.has_cast_into(@hiding_place)
@@ -36,7 +36,7 @@ pub fn Outline.standing(self, logbook: Logbook) -> Standing? {
 
 // A line says what that river's own notebook would, and so never gives the boot away.
 pub proof fn standing_agrees_with_notebook(river: River, mystery: Mystery, logbook: Logbook) {
-  spec standing = Outline(river, mystery).standing(logbook)
+  spec standing = RiverSummary(river, mystery).standing(logbook)
   spec marks = logbook.entries.count(id => 0 <= id < river.points.size)
   spec hiding_name = mystery.haunts[mystery.hiding_place].name
   spec is_caught = catch_in(mystery, logbook) is not none

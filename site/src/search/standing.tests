@@ -7,7 +7,7 @@ fn standing_after(entries: [Int], casts: [Int] = []) -> Standing? {
   made = generate(Choice {})
   saved = Saved { entries, misses: 2, casts: casts.map(eddy => SavedCast { eddy, marked: 4 }) }
   logbook = json.decode<Logbook>(json.encode(saved))
-  Outline(made, Mystery(made)).standing(logbook)
+  RiverSummary(made, Mystery(made)).standing(logbook)
 }
 
 test "the boot's eddy isn't named until it's hooked, or the last point is marked" {

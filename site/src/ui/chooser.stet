@@ -2,13 +2,12 @@
 import widgets/dialog
 import ../river/river { Choice, Length, RiverNumber }
 import ./address
-import ./searched
 import ./your_rivers { YourRivers }
 
 pub view Chooser(on.close) {
   var number: RiverNumber? = RiverNumber.of(2 + Random.below(99_998))
   var length = address.choice.length
-  live has_list = not searched.rivers.is_empty()
+  live has_list = not your_rivers.listed.is_empty()
 
   fn set_out() {
     address.go_to(Choice { number: @number else return, length: @length })

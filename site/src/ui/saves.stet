@@ -9,7 +9,7 @@
 import storage
 import ../river/river { Choice }
 import ../search/logbook { Logbook }
-import ../search/searches
+import ../search/listing
 import ../search/shelf as shelves { read_shelf }
 
 // Earlier versions of the page saved in `:local`, so that's what she has until her next mark.
@@ -40,5 +40,5 @@ pub fn change_logbook<R: Owned>(title: Str, change: pure fn(edit Logbook) -> R) 
 }
 
 pub fn put_first(choice: Choice) {
-  @recent_slot.change(it => searches.note_addition(edit it, choice))
+  @recent_slot.change(it => listing.note_addition(edit it, choice))
 }

@@ -2,7 +2,7 @@
 import ../river/river { Choice }
 import ./logbook { Logbook }
 import ./shelf as shelves { choice_in, title_of }
-import ./standing { Outline, Standing }
+import ./standing { RiverSummary, Standing }
 
 // `recent` has the rivers that she has added a mark or a cast to, with the latest at its end.
 pub fn note_addition(edit recent: List<Choice>, choice: Choice) {
@@ -72,23 +72,23 @@ fn seems_to_have_entry(shelf: Map<Text, Logbook>, choice: Choice) -> Bool {
   not logbook.entries.is_empty()
 }
 
-// A river's outline may show that its notebook is blank after all, as when all her marks are from
+// A river's summary may show that its notebook is blank after all, as when all her marks are from
 // before it was redrawn.
 pub fn without_blanks(
   listed: [Choice],
   shelf: Map<Text, Logbook>,
-  outlines: Map<Choice, Outline>,
+  summaries: Map<Choice, RiverSummary>,
 ) -> List<Choice> {
   claim if has_no_repeat(listed) { has_no_repeat(result) }
 
   listed.filter(choice => {
-    outline = outlines.get(choice) else return true
-    standing_on(shelf, choice, outline) is not none
+    summary = summaries.get(choice) else return true
+    standing_on(shelf, choice, summary) is not none
   })
 }
 
-pub fn standing_on(shelf: Map<Text, Logbook>, choice: Choice, outline: Outline) -> Standing? {
-  outline.standing(try shelf.get(title_of(choice, outline.is_redrawn)))
+pub fn standing_on(shelf: Map<Text, Logbook>, choice: Choice, summary: RiverSummary) -> Standing? {
+  summary.standing(try shelf.get(title_of(choice, summary.is_redrawn)))
 }
 
 // Rivers that she hasn't added to since there was a list have no turn, and come last.
