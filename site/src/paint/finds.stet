@@ -3,11 +3,10 @@ import browser
 import ../river/point { Point }
 import ../river/river { River }
 import ../search/camera { Camera }
+import ../search/flag as flags { Flag, arrow_half_width, half_cloth }
 import ../search/flotsam { Flotsam }
 import ../search/inking { Inking }
-import ../search/labels {
-  Flag, arrow_half_width, half_cloth, name_center, name_half_width, name_height,
-}
+import ../search/labels { name_center, name_half_width, name_height }
 import ../search/mystery { Mystery }
 import ../search/things { Thing, details, outline }
 import ./drawing {

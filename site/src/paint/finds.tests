@@ -1,6 +1,6 @@
 import test_tabs { BoundingBox, css, wait }
 import ../river/river { Choice, generate }
-import ../search/labels { place_flag }
+import ../search/flag as flags { place_flag }
 import ../testing/colors { flag_red }
 import ../testing/fixtures { Saved, first_points }
 import ../testing/searcher { arrive }

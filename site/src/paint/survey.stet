@@ -8,6 +8,7 @@ import ../river/river { River }
 import ../river/streamlines
 import ../search/camera { Camera }
 import ../search/inking { Inking }
+import ../search/labels { divide_pin_radius, pin_edging, whirl_pin_radius }
 import ../search/logbook { Logbook }
 import ./drawing { Pen, add_line, circle, fill, ink, letter, line, paper, polygon, red_ink, stroke }
 
@@ -85,8 +86,8 @@ fn border_path(border: Border, progress: F64, nib: F64) -> Path2D {
 pub fn paint_marks(pen: Pen, river: River, logbook: Logbook, inking: Inking, camera: Camera) {
   for position, id in logbook.entries_of(river, :divide) {
     pin(pen, river.points[id].at, inking.of_point(id), camera, () => {
-      fill(pen, circle(Point {}, 10.0), red_ink)
-      stroke(pen, circle(Point {}, 10.0), paper, 1.5)
+      fill(pen, circle(Point {}, divide_pin_radius), red_ink)
+      stroke(pen, circle(Point {}, divide_pin_radius), paper, pin_edging)
       letter(pen, "{position + 1}", Point(0.0, 0.5), "bold 12px", color: paper)
     })
   }
@@ -115,7 +116,7 @@ fn pin(pen: Pen, at: Point, progress: F64, camera: Camera, draw: fn()) {
 fn paint_whirl(pen: Pen, eddy: Eddy, index: Int) {
   spin = if eddy.is_clockwise { 1.0 } else { -1.0 }
   spiral = List.filled_by(40, i => Point.toward(spin * F64(i) * 0.32) * (F64(i) * 0.19))
-  fill(pen, circle(Point {}, 11.0), "hsl({hue_of(index)} 66% 76%)")
-  stroke(pen, circle(Point {}, 11.0), paper, 1.5)
+  fill(pen, circle(Point {}, whirl_pin_radius), "hsl({hue_of(index)} 66% 76%)")
+  stroke(pen, circle(Point {}, whirl_pin_radius), paper, pin_edging)
   stroke(pen, line(spiral), ink, 1.3)
 }

@@ -1,35 +1,26 @@
-// Where the eddies' names, the snagged hooks and the boot's flag go on the map.
-import math { tau }
+// Where the eddies' names and the snagged hooks go on the map, and how large they and the pins are.
 import ../river/current { Rock }
 import ../river/eddy { Eddy }
 import ../river/point { Point }
 import ../river/river { River }
 import ./camera { Camera }
-import ./mystery { Mystery }
 
 // These are in a symbol's own units, which `Camera.symbol_size` turns into the river's.
 pub const name_height = 20.0
-const pin_radius = 12.0
-const hook_radius = 17.0
+pub const hook_radius = 17.0
+pub const divide_pin_radius = 10.0
+pub const whirl_pin_radius = 11.0
+pub const pin_edging = 1.5
 
-// These are in the flag's own units, which `Flag.size` turns into the river's.
-pub const half_cloth = Point(78.0, 26.0)
-pub const arrow_half_width = 4.0
-const pole_lengths = [20.0, 30.0, 42.0, 56.0, 74.0, 94.0, 120.0, 150.0, 190.0, 240.0]
-
-// An eddy's rim runs up to this far inside the borders that are drawn round it.
-const border_gap = 7.0
-
-// The status line and the buttons lie over this many pixels of the map, at its top and bottom.
-const top_bar = 80.0
-const bottom_bar = 50.0
+// Either kind of pin fits within this, with its edging.
+pub const pin_radius = (max(divide_pin_radius, whirl_pin_radius) + pin_edging / 2.0).ceil()
 
 // -1 for the north side, or 1 for the south, whichever is away from the eddy's numbered corners.
-fn open_side(river: River, eddy: Eddy) -> F64 {
+pub fn open_side(river: River, eddy: Eddy) -> F64 {
   if river.points[eddy.corners[0]].at.y < eddy.center.y { 1.0 } else { -1.0 }
 }
 
-fn farthest_toward(eddy: Eddy, way: Point) -> Point {
+pub fn farthest_toward(eddy: Eddy, way: Point) -> Point {
   eddy.rim.points.max_by(point => point.dot(way)) else panic("an eddy has no rim")
 }
 
@@ -43,139 +34,4 @@ pub fn name_half_width(name: Str) -> F64 { F64(name.char_count()) * 3.4 }
 // The bridge hides the middle of a pier, so its hook is upstream of that.
 pub fn snag_on(rock: Rock) -> Point {
   rock.shape.center - Point(if rock.is_pier { 52.0 } else { 0.0 }, 0.0)
-}
-
-// A pole runs straight from `tip`, at the edge of the boot's eddy, to the `center` of the cloth.
-pub data Flag { tip: Point, center: Point, size: F64 }
-
-// Something that the flag shouldn't hide.
-data Disc { at: Point, radius: F64 }
-
-// What may be wrong with a flag's place, the worst first. The extras are names and hooks.
-data Faults {
-  hides_marks: Bool = false,
-  out_of_sight: Int = 0,
-  pole_over_marks: Int = 0,
-  hides_extras: Bool = false,
-  pole_over_extras: Int = 0,
-}
-
-Faults is Ordered
-
-// Tries poles in every direction, the shortest first, and takes the first flag that has no fault,
-// or else the one whose faults matter least. It goes by the camera's scale and size, and not by
-// where that's looking, so the flag stays put as she pans.
-pub fn place_flag(river: River, mystery: Mystery, camera: Camera) -> Flag {
-  home = river.eddies[mystery.hiding_place]
-  own_rim = rim_discs(home)
-  var others = List<Disc>()
-  var extras = river.current.rocks.map(rock => Disc {
-    at: snag_on(rock),
-    radius: hook_radius * camera.symbol_size(),
-  })
-
-  for id, point in river.points {
-    if id != home.whirl {
-      others.push(Disc { at: point.at, radius: pin_radius * camera.symbol_size() })
-    }
-  }
-
-  for i, eddy in river.eddies {
-    if i == mystery.hiding_place { continue }
-    others += rim_discs(eddy)
-    extras += name_discs(name_center(river, eddy, camera), mystery.haunts[i].name, camera)
-  }
-
-  // It has to be in sight when the map is seen whole, and when the view has gone to the boot.
-  length = river.current.length
-  center = if camera.can_zoom_out(length) { home.center } else { Point(length / 2.0, 0.0) }
-  view = Camera { ..camera, center }
-  var tried = List<(Faults, Flag)>()
-  for flag in flags_round(home, open_side(river, home), camera) {
-    faults = Faults {
-      hides_marks: flag.covers(others) or flag.covers(own_rim),
-      out_of_sight: flag.overhang(view),
-      pole_over_marks: flag.intrusion(others),
-      hides_extras: flag.covers(extras),
-      pole_over_extras: flag.intrusion(extras),
-    }
-
-    if faults == (Faults {}) { return flag }
-    tried.push((faults, flag))
-  }
-
-  tried.min_by(it => it.0)?.1 else panic("no flag was tried")
-}
-
-fn flags_round(eddy: Eddy, side: F64, camera: Camera) -> List<Flag> {
-  // The flag doesn't shrink as far as other symbols do, so that it can be read on a phone.
-  size = max(camera.symbol_size(), 0.8 / camera.scale)
-  tips = List.filled_by(32, i => {
-    // This fans out to the left and right by turns, from the open side.
-    turn = tau * F64((i + 1) / 2) / 32.0 * (if i % 2 == 0 { 1.0 } else { -1.0 })
-    way = Point(turn.sin(), turn.cos() * side)
-    edge = farthest_toward(eddy, way)
-
-    // From far away, the whirl's pin is larger than its eddy.
-    outgrowth = pin_radius * camera.symbol_size() - (edge - eddy.center).dot(way)
-    (edge + way * max(outgrowth, 0.0), way)
-  })
-
-  var flags = List<Flag>()
-  for pole in pole_lengths {
-    for (tip, way) in tips {
-      under_cloth = 1.0 / max(way.x.abs() / half_cloth.x, way.y.abs() / half_cloth.y)
-      flags.push(Flag { tip, center: tip + way * ((pole + under_cloth) * size), size })
-    }
-  }
-
-  flags
-}
-
-// A string of overlapping beads along the rim.
-fn rim_discs(eddy: Eddy) -> List<Disc> {
-  var discs = List<Disc>()
-  for at in eddy.rim.points {
-    if discs.last() is some(last) and last.at.distance_to(at) < border_gap { continue }
-    discs.push(Disc { at, radius: border_gap })
-  }
-
-  discs
-}
-
-fn name_discs(center: Point, name: Str, camera: Camera) -> List<Disc> {
-  stride = Point(name_half_width(name) * camera.symbol_size() / 4.0, 0.0)
-  radius = name_height * camera.symbol_size() / 2.0
-  List.filled_by(9, i => Disc { at: center + stride * F64(i - 4), radius })
-}
-
-// Whether the cloth, with its edging, lies over any of them.
-fn Flag.covers(self, discs: [Disc]) -> Bool {
-  half = (half_cloth + 1.0) * @size
-  discs.any(disc => {
-    (disc.at.x - @center.x).abs() < half.x + disc.radius
-      and (disc.at.y - @center.y).abs() < half.y + disc.radius
-  })
-}
-
-// How far the pole, if it were as wide as its arrowhead, would cut into any of them.
-fn Flag.intrusion(self, discs: [Disc]) -> Int {
-  pole = @center - @tip
-  var deepest = 0.0
-  for disc in discs {
-    share = ((disc.at - @tip).dot(pole) / pole.dot(pole)).clamp(0.0, 1.0)
-    gap = disc.at.distance_to(@tip + pole * share) - disc.radius
-    deepest = max(deepest, arrow_half_width - gap / @size)
-  }
-
-  deepest.ceil().to_int_clamped()
-}
-
-// By how many pixels the cloth is off the screen, or under what lies over the map.
-fn Flag.overhang(self, camera: Camera) -> Int {
-  northwest = camera.pixel_of(@center - half_cloth * @size)
-  southeast = camera.pixel_of(@center + half_cloth * @size) - camera.size
-  across = max(-northwest.x, southeast.x)
-  down = max(top_bar - northwest.y, southeast.y + bottom_bar)
-  (max(across, 0.0) + max(down, 0.0)).ceil().to_int_clamped()
 }

@@ -14,10 +14,10 @@ import ../paint/scenery { Scenery }
 import ../paint/survey as surveys { Survey, paint_marks }
 import ../river/point { Point }
 import ../search/camera { Camera }
+import ../search/flag as flags { place_flag }
 import ../search/flotsam { Flotsam }
 import ../search/foam { Foam }
 import ../search/inking { Inking }
-import ../search/labels { place_flag }
 import ./animations
 import ./game
 import ./hint_ring
