@@ -3,6 +3,7 @@ import browser
 import math { tau }
 import ../river/current { Current, Rock }
 import ../river/point { Point }
+import ../river/reach
 import ../search/camera { Camera, map_half_height }
 import ../search/traits { reaches }
 import ./drawing {
@@ -52,17 +53,18 @@ fn graticule(current: Current) -> Path2D {
   path
 }
 
+// The lines between the reaches are the sides of the middle one.
 fn paint_reach_lines(pen: Pen, current: Current) {
-  third = current.length / 3.0
+  (left, right) = (reach.start_x(current, 1), reach.start_x(current, 2))
   pen.set_line_dash([16.0, 7.0, 1.0, 7.0])
-  stroke(pen, rectangle(third, -map_half_height, 2.0 * third, map_half_height), "#9b937a", 1.5)
+  stroke(pen, rectangle(left, -map_half_height, right, map_half_height), "#9b937a", 1.5)
   pen.set_line_dash(List<F64>())
 }
 
 fn paint_reach_names(pen: Pen, current: Current) {
-  for i, reach in reaches {
-    at = Point(current.length * (F64(i) + 0.5) / 3.0, map_half_height + 62.0)
-    letter(pen, reach.label, at, "small-caps {24.0 + current.length / 100.0}px")
+  for i, named in reaches {
+    at = Point(reach.middle_x(current, i), map_half_height + 62.0)
+    letter(pen, named.label, at, "small-caps {24.0 + current.length / 100.0}px")
   }
 }
 

@@ -2,6 +2,7 @@
 import ../river/current { Current }
 import ../river/eddy { Eddy }
 import ../river/point { Point }
+import ../river/reach
 import ../river/river { River }
 
 // An eddy may lie across two reaches, or both sides of the river, so those go by its whirl.
@@ -17,11 +18,10 @@ pub table Trait    | label: Str         | denial: Str {
   offshore         | "offshore"         | "The boot isn’t offshore."
 }
 
-// The map is cut into three reaches of equal length.
-pub const reaches: [Trait; 3] = [:upper, :middle, :lower]
+pub const reaches: [Trait; reach.count] = [:upper, :middle, :lower]
 
 pub fn reach_of(current: Current, place: Point) -> Trait {
-  reaches[(3.0 * place.x / current.length).to_int_clamped(0, 2)]
+  reaches[reach.index_at(current, place)]
 }
 
 pub fn traits_of(river: River, eddy: Eddy) -> List<Trait> {

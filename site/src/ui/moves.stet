@@ -1,6 +1,7 @@
 // What the searcher does, and all that follows from it in her search, the status line and the view.
 import widgets/dialog
 import ../river/point { Point }
+import ../river/reach
 import ../search/logbook { Logbook, Outcome }
 import ./animations
 import ./chimes { Chime }
@@ -91,7 +92,7 @@ pub action start_again() {
 
 pub fn visit_reach(index: Int) {
   current = game.river.current
-  viewpoint.look_at(current.across(current.length * (F64(index) + 0.5) / 3.0, 0.5))
+  viewpoint.look_at(current.across(reach.middle_x(current, index), 0.5))
 }
 
 pub fn visit(id: Int) { viewpoint.look_at(game.river.points[id].at) }
