@@ -9,6 +9,40 @@ import ./testing/searcher { arrive, come_back_to, middle }
 
 with test_tabs
 
+// These are the clicks of "A first search" in README.md, and some of what's said after each.
+const first_search: List<(Point, Text)> = [
+  (Point(514.0, 403.0), "A dividing point, in open water"),
+  (Point(522.0, 498.0), "Widow’s Wheel is charted, and up bobs a rubber duck"),
+  (Point(343.0, 502.0), "A dividing point, where the stream leaves a pier"),
+  (Point(197.0, 464.0), "That frees the hook that was snagged on the pier"),
+]
+
+test "the first search in README.md goes as it says" {
+  set_time_limit(120s)
+  her = arrive(address: "/?river=1&length=short")
+  for (pixel, news) in first_search {
+    her.click_window_pixel_and_wait(pixel)
+    expect her.message().contains(news)
+  }
+
+  expect her.crossed_off() == ["Widow’s Wheel"] and her.hooks() == "1 hook in hand"
+}
+
+test "hints find the same four points, in a window of another size" {
+  set_time_limit(120s)
+  her = arrive()
+  (width, height) = each((390, 800), (1500, 950))
+  her.tab.resize(width, height)
+  her.tab.reload()
+  wait(500ms)
+  for (_, news) in first_search {
+    for _ in 0..2 { her.tab.press("h") }
+    wait(2s)
+    her.tab.press("m")
+    expect her.message().contains(news)
+  }
+}
+
 test "each mark is classed, and has one entry however often it's made" {
   set_time_limit(120s)
   var her = arrive()

@@ -2,7 +2,7 @@ import json
 import ../river/river { Choice, generate }
 import ../testing/fixtures { Saved, SavedCast }
 
-// The rules as the ticket words them, kept as running totals.
+// The rules under "Fishing" in README.md, kept as running totals.
 data Model {
   marked: Set<Int> = Set(),
   emptied: Set<Int> = Set(),
