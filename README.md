@@ -4,7 +4,7 @@ This web page is a puzzle about reading a river. Someone dropped a boot off the 
 
 ## Start it
 
-The page is written in Stet, and needs Node 22.15 or later. Run this in the project's folder:
+You need Stet, and Node 22.15 or later. Run this in the project's folder:
 
     stet run --watch
 
@@ -12,7 +12,7 @@ The page is written in Stet, and needs Node 22.15 or later. Run this in the proj
 
 Open <http://127.0.0.1:8080/?river=1&length=short>. If you've searched this river before, choose "Start again" in the notebook. These four clicks chart one eddy and free one hook. The pixels are counted from the top left corner of a page that's 1280 by 800.
 
-1. Click where the streams cross, just right of the glass's middle, at (514, 403). The status line says "A dividing point, in open water", and its borders are inked.
+1. Click where the streams cross, just right of the glass's middle, at (514, 403). The status line says "A dividing point, in open water".
 2. Click the eye of the circling foam below that, at (522, 498). It says "Widow’s Wheel is charted, and up bobs a rubber duck", and gives the duck's clue, which crosses that eddy off.
 3. Click the right tip of the bridge's pier, at (343, 502). That's another dividing point.
 4. Click the pier's left tip, at (197, 464). It says "That frees the hook that was snagged on the pier", and the notebook shows "1 hook in hand".
@@ -24,7 +24,7 @@ In a window of another size, hints find the same four points. For each, press H 
 ### Moving and marking
 
 - **Move** by dragging, with the arrow keys, or by clicking the paper to send the glass there. **Zoom** with the wheel, a pinch, or + and -. Press 0 to see the whole map.
-- **Mark** by clicking in the glass, or press M to mark at its cross. A mark reaches 26 of the river's units, which are about a pixel each when a river opens. Each point has one entry, however often it's marked.
+- **Mark** by clicking in the glass, or press M to mark at its cross. A mark reaches 26 of the map's units. Each point has one entry, however often it's marked.
 - **A whirl** is the eye of an eddy, and marking it draws the circuits round it. **A dividing point** is where streams part, in open water or where they strike or leave a rock, a pier or a bank. Marking it draws its borders.
 - **A dividing point's entry** names its reach, which is its third of the river. It also names each eddy whose rim it's on, once that eddy's whirl is marked.
 - **A miss** is a try at open, running water. It drops a leaf, which shows where that water goes, and it's counted until the map is finished. The bridge's deck costs nothing, and nor does dry land, which includes the road beyond the deck.
@@ -62,7 +62,7 @@ In a window of another size, hints find the same four points. For each, press H 
 ### Saving
 
 - **The browser keeps your marks and casts on each river,** and they outlast a crash. Your tabs share them, and even an open list of rivers follows the other tabs.
-- **Only "Start again" takes any away,** and it asks first. It rubs out that river's marks and casts, so the boot sinks, every hook is snagged again, and the river leaves the list.
+- **Only "Start again" takes any away,** within the limits below. It asks first, and then blanks that river's notebook, so the boot sinks, every hook is snagged again, and the river leaves the list.
 - **For a moment after the page opens,** the browser may still be putting back what a crash took. Until it has, a mark, a cast, a hint or "Start again" is ignored, and the status line asks you to try again.
 - **Older notebooks still open.** One from before there was fishing holds the hooks that its marks have earned. A mark that's made in a version without the list lists its river, but gives it no place in the order.
 
@@ -87,7 +87,7 @@ The proofs are about rivers and logbooks. Except where it says otherwise below, 
 
 ### The river
 
-**Foam, borders and lost things follow the same current.** This is only tested, on generated rivers and on the screen, as is that lost things stay in their eddies.
+**Foam, borders and lost things follow the same current,** and the things stay in their eddies. This is only tested, on generated rivers and on the screen.
 
 **Nothing passes through rock.** This is checked on every step, since a move that would end on land or cut through a rock is refused. It's proved that:
 
@@ -114,7 +114,7 @@ It's only tested that rivers fit those limits, that those pieces and joins stay 
 
 **Every map can be finished.** It's proved that each point is on the map and clear of the bridge, and that a mark within 25.99 units finds that point and no other, whatever you've cast. Until the map is finished, a hint has an unmarked point to ring. That the glass can be dragged to each point, and where the ring goes, are only tested.
 
-**Hooks and casts.** The rules under "Fishing" are proved for freeing, holding and spending hooks, for refusals, for crossing off, and for the figures that the notebook keeps. It's also proved that a refusal changes nothing, that a cast changes no mark, miss or hint, and that only a new point gains you a hook. Which points belong to a rock, that every rock has some, whether a place is inside a rim, and whether an eddy is charted are only tested. Whole searches are also compared with a plain model.
+**Hooks and casts.** It's proved that hooks are freed, held and spent, casts refused, eddies crossed off and the figures kept as "Fishing" says. A refusal changes nothing, a cast changes no mark, miss or hint, and only a new point gains you a hook. Which points belong to a rock, that every rock has some, whether a place is inside a rim, and whether an eddy is charted are only tested. Whole searches are also compared with a plain model.
 
 **The boot.** It's proved that a map is finished exactly when every point is marked, and that the boot doesn't begin to rise until it's up. No clue denies a trait of its eddy, and that eddy is never crossed off. It's only tested that an eddy's traits and a clue's words are true, that the clues together leave one eddy, and that the boot does rise. No check covers everything else that might give its eddy away.
 
