@@ -20,9 +20,7 @@ pub table Trait    | label: Str         | denial: Str {
 
 pub const reaches: [Trait; reach.count] = [:upper, :middle, :lower]
 
-pub fn reach_of(current: Current, place: Point) -> Trait {
-  reaches[reach.index_at(current, place)]
-}
+pub fn reach_of(current: Current, place: Point) -> Trait { reaches[reach.index_at(current, place)] }
 
 pub fn traits_of(river: River, eddy: Eddy) -> List<Trait> {
   is_north = eddy.center.y < river.current.across(eddy.center.x, 0.5).y
