@@ -12,7 +12,7 @@ pub live river = rivers.generate(address.choice)
 pub live mystery = Mystery(@river)
 
 live title = title_of(address.choice, @river.is_redrawn)
-pub live logbook: Logbook = saves.shelf.get(@title) else Logbook()
+pub live logbook = saves.logbook_of(@title)
 pub live is_finished = @logbook.has_finished(@river)
 pub live hooks_held = @logbook.hooks_held(@river)
 pub live caught = fishing.catch_in(@mystery, @logbook)

@@ -34,6 +34,9 @@ task wait_for_storage {
 
 pub fn are_restored() -> Bool { @has_waited }
 
+// This reads the slot itself, so that a move doesn't wait for all of `shelf` to be worked out.
+pub fn logbook_of(title: Str) -> Logbook { @shelf_slot.value.get(title) else Logbook() }
+
 // `change` runs again if another tab saves meanwhile, so it can't use a var.
 pub fn change_logbook<R: Owned>(title: Str, change: pure fn(edit Logbook) -> R) -> R {
   @shelf_slot.change(it => change(edit it.get_or_insert(title, Logbook())))
